@@ -1,0 +1,17 @@
+# Notes
+
+## Open questions
+SPEC.md leaves these open. Each says what the package does today.
+- **Do "size limits" include a minimum?** Yes, since the spec speaks of a group ending within "its limits". A group is within them from the moment it's made, so one with a minimum has to start with members.
+- **Do the transfers in a batch happen one after another?** No, they happen at once. So a batch can name a member only once, and its spots refer to the groups as they were before it.
+- **Who counts as moving together?** All the members that one change sends to the same spot of the same group, even in separate transfers of a batch. The order in which the caller lists them is ignored.
+- **What does a swap exchange?** Two members. A batch can exchange the contents of two groups.
+- **Does a member carry a value?** No. Groups and members are just keys, and callers keep what those stand for.
+
+## Rules that must always hold
+1. Every member appears exactly once, in the group that its own lookup names.
+2. No group ever holds more members than its maximum, or fewer than its minimum.
+3. A change that's refused changes nothing, even if most of its batch was fine.
+4. A batch is judged by how the groups end, so full groups can trade members.
+5. Members that move together keep their relative order, and so do those that stay.
+6. No member is lost. One only leaves when it's removed, or is handed back as its group is removed.
