@@ -16,12 +16,18 @@ pub fn Limits.allows(self, size: Int) -> Bool {
   size >= @min
 }
 
+// A place in a group. `:at(n)` is behind n of the group's other members, so `:at(0)` is at the
+// front.
+pub type Spot<M: Owned> = first | last | at(Int) | before(M) | after(M)
+
 // Why a change wasn't made.
 pub type Refusal<G: Owned, M: Owned> =
   | no_such_group(G)
   | group_exists(G)
+  | no_such_member(M)
   | member_exists(M)
   | listed_twice(M)
+  | no_such_spot(group: G, spot: Spot<M>)
   | too_many(group: G, size: Int, max: Int)
   | too_few(group: G, size: Int, min: Int)
 
@@ -30,8 +36,10 @@ Refusal<G: Shown + Owned, M: Shown + Owned> is Shown {
     match self {
       :no_such_group(group) => "there's no group {group}"
       :group_exists(group) => "there's already a group {group}"
+      :no_such_member(member) => "{member} isn't a member"
       :member_exists(member) => "{member} is already a member"
       :listed_twice(member) => "{member} is listed twice"
+      :no_such_spot(group, spot) => "{group} has no spot {spot}"
       :too_many(group, size, max) => "{group} would hold {size}, and its maximum is {max}"
       :too_few(group, size, min) => "{group} would hold {size}, and its minimum is {min}"
     }
@@ -125,6 +133,65 @@ pub fn Roster.set_limits(edit self, group: G, limits: Limits) fails Refusal<G, M
   @groups[group].limits = limits
 }
 
+// Places a new member in a group.
+pub fn Roster.add(edit self, member: M, to: G, spot: Spot<M> = :last) fails Refusal<G, M> {
+  spec was = (old self).held_by(to)
+
+  claim succeeds == ((old self).owner(member) is none and (old self).can_take(to, 1, spot))
+  claim if fails { identical(self, old self) }
+  claim if succeeds {
+    spot.index_in(was) is some(at) and @members(to) == inserted(was, at, [member])
+  }
+
+  claim @differs_only_in([to], old self) and @limits(to) == (old self).limits(to)
+
+  if @owners.has(member) { fail Refusal<G, M>.member_exists(member) }
+  at = @find_room(to, 1, spot)
+
+  @groups[to].members.insert(at, member)
+  @owners[member] = to
+}
+
+// Removes a member from the roster, and returns the key of the group that it was in.
+pub fn Roster.remove(edit self, member: M) -> ignorable G fails Refusal<G, M> {
+  claim succeeds == ((old self).owner(member) is some(group) and (old self).allows(group, -1))
+  claim if fails { identical(self, old self) }
+  claim if succeeds {
+    (old self).owner(member) == result
+      and @members(result) == without((old self).held_by(result), member)
+      and @limits(result) == (old self).limits(result)
+      and @differs_only_in([result], old self)
+  }
+
+  (group, at) = @locate(member)
+  @check_growth(group, -1)
+
+  @groups[group].members.remove(at)
+  @owners.swap_remove(member)
+  group
+}
+
+// Returns a member's group and its position there.
+fn Roster.locate(self, member: M) -> (G, Int) {
+  claim succeeds == (@owner(member) is not none)
+  claim if succeeds { @owner(member) == result.0 and @position(member) == result.1 }
+
+  group = @owners.get(member) else fail Refusal<G, M>.no_such_member(member)
+  (group, @position(member) else panic("a member is in the group that its lookup names"))
+}
+
+// Checks that a group can take in `count` members at a spot, and returns the spot's index.
+fn Roster.find_room(self, key: G, count: Int, spot: Spot<M>) -> Int {
+  at = find_spot(key, @group(key).members, spot)
+  @check_growth(key, count)
+  at
+}
+
+fn Roster.check_growth(self, key: G, growth: Int) {
+  group = @group(key)
+  check_size<G, M>(key, group.limits, group.members.size + growth)
+}
+
 fn Roster.group(self, key: G) -> read Group<M> {
   from self
 
@@ -142,6 +209,24 @@ fn Roster.check_new(self, members: [M]) {
     if @owners.has(member) { fail Refusal<G, M>.member_exists(member) }
     if not seen.add(member) { fail Refusal<G, M>.listed_twice(member) }
   }
+}
+
+// Returns how many of a group's members are ahead of a spot.
+fn find_spot<G: Copy + Owned, M: Key + Copy + Owned>(group: G, members: [M], spot: Spot<M>) -> Int {
+  claim succeeds == (spot.index_in(members) is not none)
+  claim if succeeds {
+    spot.index_in(members) == result and 0 <= result <= members.size
+  }
+
+  found: Int? = match spot {
+    :first => 0
+    :last => members.size
+    :at(index) => if 0 <= index <= members.size { index } else { none }
+    :before(anchor) => members.find(anchor)
+    :after(anchor) => members.find(anchor).map(at => at + 1)
+  }
+
+  found else fail Refusal<G, M>.no_such_spot(group, spot)
 }
 
 fn check_size<G: Copy + Owned, M: Owned>(group: G, limits: Limits, size: Int) {
@@ -185,4 +270,39 @@ pub spec fn Roster.differs_only_in(self, changed: [G], before: Roster<G, M>) -> 
 // Whether none of these is a member yet, and none is listed twice.
 pub spec fn Roster.are_new(self, members: [M]) -> Bool {
   every member in members { @owner(member) is none and members.count_of(member) == 1 }
+}
+
+// A group's members. A group that doesn't exist has none.
+pub spec fn Roster.held_by(self, group: G) -> [M] { @members(group) else [] }
+
+// Whether a group exists, and would be within its limits if it grew by this many members.
+pub spec fn Roster.allows(self, group: G, growth: Int) -> Bool {
+  spec size = @held_by(group).size + growth
+  @limits(group) is some(limits)
+    and size >= limits.min
+    and if limits.max is some(most) { size <= most }
+}
+
+// Whether a group has this spot, and room for this many more members.
+pub spec fn Roster.can_take(self, group: G, count: Int, spot: Spot<M>) -> Bool {
+  @allows(group, count) and spot.index_in(@held_by(group)) is not none
+}
+
+// How many of these members are ahead of the spot, or none if they have no such spot.
+pub spec fn Spot.index_in<M: Key + Owned>(self, members: [M]) -> Int? {
+  match self {
+    :first => 0
+    :last => members.size
+    :at(index) => if 0 <= index <= members.size { index } else { none }
+    :before(anchor) => members.find(anchor)
+    :after(anchor) => (try members.find(anchor)) + 1
+  }
+}
+
+pub spec fn inserted<M: Exact>(members: [M], at: Int, arrivals: [M]) -> [M] {
+  members[..at] + arrivals + members[at..]
+}
+
+pub spec fn without<M: Exact + Equal>(members: [M], member: M) -> [M] {
+  if members.find(member) is some(at) { members.without(at) } else { members }
 }

@@ -40,11 +40,77 @@ test "new limits have to allow the group as it is" {
   expect board.limits("todo") == Limits { max: 2 }
 }
 
+// Builds a board from a picture such as "x:abc y:", in which each letter is a member.
+fn board_of(picture: Str) -> Board {
+  var board = Board.new()
+  for word in picture.words() {
+    (group, letters) = word.cut(':')
+    members = (letters else "").char_list().map(letter => "{letter}")
+    board.add_group(group, members: members)
+  }
+
+  board
+}
+
+// Draws a board as board_of reads it, and checks each member's lookups along the way.
+fn picture_of(board: Board) -> Text {
+  var words = List<Text>(), count = 0
+  for group in board.groups() {
+    members = board.members(group) else panic("a listed group exists")
+    for at, member in members {
+      expect board.owner(member) == group and board.position(member) == at
+    }
+
+    words.push("{group}:{members.join("")}")
+    count += members.size
+  }
+
+  expect board.member_count() == count
+  words.join(" ")
+}
+
+fn after_adding(spot: Spot<Text>) -> Text {
+  var board = board_of("x:abc y:d")
+  board.add("N", "x", spot)
+  picture_of(board)
+}
+
+test "a member is added at the chosen spot" {
+  expect after_adding(each(:first, :at(0), :before("a"))) == "x:Nabc y:d"
+  expect after_adding(each(:at(1), :after("a"), :before("b"))) == "x:aNbc y:d"
+  expect after_adding(each(:last, :at(3), :after("c"))) == "x:abcN y:d"
+}
+
+test "a spot has to be in the group" {
+  spot: Spot<Text> = each(:at(-1), :at(4), :at(Int.max_value()), :before("d"), :after("N"))
+  expect after_adding(spot) fails :no_such_spot("x", spot)
+}
+
+test "a member can't be added twice, or to a group that's full or missing" {
+  var board = board_of("x:ab y:")
+  board.set_limits("x", Limits { max: 2 })
+  expect board.add("a", "y") fails :member_exists("a")
+  expect board.add("c", "x") fails :too_many("x", 3, 2)
+  expect board.add("c", "z") fails :no_such_group("z")
+  expect picture_of(board) == "x:ab y:"
+}
+
+test "a member can be removed, unless its group would be too small" {
+  var board = board_of("x:abc")
+  board.set_limits("x", Limits { min: 2 })
+  expect board.remove("a") == "x"
+  expect board.remove("a") fails :no_such_member("a")
+  expect board.remove("b") fails :too_few("x", 1, 2)
+  expect picture_of(board) == "x:bc"
+}
+
 fn message(refusal: Refusal<Text, Text>) -> Text { "{refusal}" }
 
 test "a refusal says what's wrong" {
   expect message(:no_such_group("todo")) == "there's no group todo"
   expect message(:group_exists("todo")) == "there's already a group todo"
+  expect message(:no_such_member("a")) == "a isn't a member"
+  expect message(:no_such_spot("todo", :at(7))) == "todo has no spot at(7)"
   expect message(:member_exists("a")) == "a is already a member"
   expect message(:listed_twice("a")) == "a is listed twice"
   expect message(:too_many("todo", 3, 2)) == "todo would hold 3, and its maximum is 2"
