@@ -171,6 +171,77 @@ pub fn Roster.remove(edit self, member: M) -> ignorable G fails Refusal<G, M> {
   group
 }
 
+// Moves a member to a spot in another group, or in its own. A spot that's before or after the
+// member itself leaves it where it is.
+pub fn Roster.move(edit self, member: M, to: G, spot: Spot<M> = :last) fails Refusal<G, M> {
+  spec was = (old self).held_by(to)
+
+  claim succeeds
+    == if (old self).owner(member) == to {
+      spot.index_for(member, was) is not none
+    } else {
+      (old self).owner(member) is some(from)
+        and (old self).allows(from, -1)
+        and (old self).can_take(to, 1, spot)
+    }
+
+  claim if fails { identical(self, old self) }
+  claim if succeeds {
+    spot.index_for(member, was) is some(at)
+      and @members(to) == inserted(without(was, member), at, [member])
+  }
+
+  claim if succeeds and (old self).owner(member) is some(from) {
+    @differs_only_in([from, to], old self)
+      and (from == to or @members(from) == without((old self).held_by(from), member))
+  }
+
+  claim @has_limits_of(old self)
+
+  (from, position) = @locate(member)
+  at = if from == to {
+    find_new_position(to, @groups[to].members, position, spot)
+  } else {
+    index = @find_room(to, 1, spot)
+    @check_growth(from, -1)
+    index
+  }
+
+  @groups[from].members.remove(position)
+  @groups[to].members.insert(at, member)
+  @owners[member] = to
+}
+
+// Has two members trade places, whether or not they're in the same group. No size changes, so
+// limits never get in the way.
+pub fn Roster.swap(edit self, a: M, b: M) fails Refusal<G, M> {
+  claim succeeds == ((old self).owner(a) is not none and (old self).owner(b) is not none)
+  claim if fails { identical(self, old self) }
+  claim if succeeds {
+    every group: G {
+      @held_by(group).size == (old self).held_by(group).size
+        and every at, was in (old self).held_by(group) {
+          @held_by(group)[at] == if was == a { b } else if was == b { a } else { was }
+        }
+    }
+  }
+
+  claim @has_limits_of(old self)
+
+  (group_a, at_a) = @locate(a)
+  (group_b, at_b) = @locate(b)
+  prove every group: G {
+    every at, member in @held_by(group) { @owner(member) == group and @position(member) == at }
+  } by {
+    lookups_agree(self, group)
+  }
+
+  @groups[group_a].members[at_a] = b
+  @groups[group_b].members[at_b] = a
+  @owners[a] = group_b
+  @owners[b] = group_a
+}
+
 // Returns a member's group and its position there.
 fn Roster.locate(self, member: M) -> (G, Int) {
   claim succeeds == (@owner(member) is not none)
@@ -229,6 +300,24 @@ fn find_spot<G: Copy + Owned, M: Key + Copy + Owned>(group: G, members: [M], spo
   found else fail Refusal<G, M>.no_such_spot(group, spot)
 }
 
+// Returns where the member that's now at `position` ends up, if it moves to a spot in its own
+// group.
+fn find_new_position<G: Copy + Owned, M: Key + Copy + Owned>(
+  group: G,
+  members: [M],
+  position: Int,
+  spot: Spot<M>,
+) -> Int {
+  index = find_spot(group, members, spot)
+  if spot is not :at(_) {
+    return if position < index { index - 1 } else { index }
+  }
+
+  // A numbered spot only counts the others, and they're one fewer.
+  if index == members.size { fail Refusal<G, M>.no_such_spot(group, spot) }
+  index
+}
+
 fn check_size<G: Copy + Owned, M: Owned>(group: G, limits: Limits, size: Int) {
   if limits.max is some(max) and size > max { fail Refusal<G, M>.too_many(group, size, max) }
   if size < limits.min { fail Refusal<G, M>.too_few(group, size, limits.min) }
@@ -267,6 +356,11 @@ pub spec fn Roster.differs_only_in(self, changed: [G], before: Roster<G, M>) -> 
   }
 }
 
+// Whether the two have the same groups, with the same limits.
+pub spec fn Roster.has_limits_of(self, before: Roster<G, M>) -> Bool {
+  every group: G { @limits(group) == before.limits(group) }
+}
+
 // Whether none of these is a member yet, and none is listed twice.
 pub spec fn Roster.are_new(self, members: [M]) -> Bool {
   every member in members { @owner(member) is none and members.count_of(member) == 1 }
@@ -299,10 +393,35 @@ pub spec fn Spot.index_in<M: Key + Owned>(self, members: [M]) -> Int? {
   }
 }
 
+// How many of the others are ahead of `mover` once it has moved to the spot. It may be one of them.
+pub spec fn Spot.index_for<M: Key + Owned>(self, mover: M, members: [M]) -> Int? {
+  index = try @index_in(members)
+  position = members.find(mover) else return index
+  if self is :at(_) { @index_in(without(members, mover)) } else { index - Int(position < index) }
+}
+
 pub spec fn inserted<M: Exact>(members: [M], at: Int, arrivals: [M]) -> [M] {
   members[..at] + arrivals + members[at..]
 }
 
 pub spec fn without<M: Exact + Equal>(members: [M], member: M) -> [M] {
   if members.find(member) is some(at) { members.without(at) } else { members }
+}
+
+proof fn is_only_at<M: Exact>(members: [M], at: Int) {
+  require 0 <= at < members.size, members.count_of(members[at]) == 1
+  claim every index, other in members { index == at or not identical(other, members[at]) }
+}
+
+// Each place in a group is the one that its member's own lookups name.
+pub proof fn lookups_agree<G: Key + Copy + Owned, M: Key + Copy + Owned>(
+  roster: Roster<G, M>,
+  group: G,
+) {
+  claim every at, member in roster.held_by(group) {
+    roster.owner(member) == group and roster.position(member) == at
+  } by {
+    prove roster.held_by(group).count_of(member) == 1
+    is_only_at(roster.held_by(group), at)
+  }
 }

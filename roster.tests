@@ -104,6 +104,46 @@ test "a member can be removed, unless its group would be too small" {
   expect picture_of(board) == "x:bc"
 }
 
+fn after_moving(member: Text, to: Text, spot: Spot<Text>) -> Text {
+  var board = board_of("x:abc y:de")
+  board.move(member, to, spot)
+  picture_of(board)
+}
+
+test "a member moves to a spot in another group" {
+  expect after_moving("b", "y", each(:first, :at(0), :before("d"))) == "x:ac y:bde"
+  expect after_moving("b", "y", each(:last, :at(2), :after("e"))) == "x:ac y:deb"
+  expect after_moving("b", "y", :before("b")) fails :no_such_spot("y", :before("b"))
+}
+
+test "a member moves within its group, and a numbered spot is where it ends up" {
+  expect after_moving("a", "x", each(:at(1), :after("b"), :before("c"))) == "x:bac y:de"
+  expect after_moving("c", "x", each(:at(1), :after("a"), :before("b"))) == "x:acb y:de"
+  expect after_moving("a", "x", each(:at(2), :last)) == "x:bca y:de"
+  expect after_moving("b", "x", each(:at(1), :before("b"), :after("b"))) == "x:abc y:de"
+  expect after_moving("a", "x", :at(3)) fails :no_such_spot("x", :at(3))
+}
+
+test "a move respects the limits of both groups, but a full group can be reordered" {
+  var board = board_of("x:ab y:c")
+  board.set_limits("x", Limits { min: 2, max: 2 })
+  expect board.move("a", "y") fails :too_few("x", 1, 2)
+  expect board.move("c", "x") fails :too_many("x", 3, 2)
+  board.move("a", "x")
+  expect picture_of(board) == "x:ba y:c"
+}
+
+test "two members trade places, even in full groups" {
+  var board = board_of("x:abc y:de")
+  board.set_limits("y", Limits { min: 2, max: 2 })
+  board.swap("a", "e")
+  expect picture_of(board) == "x:ebc y:da"
+  board.swap("e", "c")
+  board.swap("b", "b")
+  expect board.swap("b", "z") fails :no_such_member("z")
+  expect picture_of(board) == "x:cbe y:da"
+}
+
 fn message(refusal: Refusal<Text, Text>) -> Text { "{refusal}" }
 
 test "a refusal says what's wrong" {
