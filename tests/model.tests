@@ -1,0 +1,188 @@
+// Compares a Roster with a slow, plain model, through random changes. The model has no lookup
+// table. It makes each change on a copy, and keeps that only if the rules still hold.
+import random
+import roster { Limits, Roster, Spot }
+
+type Step =
+  | add_group(Int, Limits, List<Int>)
+  | set_limits(Int, Limits)
+  | add(Int, Int, Spot<Int>)
+  | remove(Int)
+  | move(Int, Int, Spot<Int>)
+  | swap(Int, Int)
+
+// Keys are few, so that steps often name the same ones.
+const group_keys = 5
+const member_keys = 14
+
+data Column { key: Int, limits: Limits, members: List<Int> }
+data Model { columns: List<Column> = [] }
+
+fn Model.find(self, key: Int) -> Int? { @columns.find_where(column => column.key == key) }
+
+fn Model.find_holder(self, member: Int) -> Int? {
+  @columns.find_where(column => column.members.has(member))
+}
+
+fn Model.everyone(self) -> List<Int> { @columns.flat_map(column => copy column.members) }
+
+fn Model.keeps_rules(self) -> Bool {
+  Set.of(@everyone()).size == @everyone().size
+    and Set.of(@columns.map(column => column.key)).size == @columns.size
+    and @columns.all(column => column.members.size >= column.limits.min)
+    and @columns.all(column => column.limits.max is not some(max) or column.members.size <= max)
+}
+
+// Every spot in a group from front to back, and between those, the members that stay.
+type Seat = open(Spot<Int>) | taken(Int)
+
+fn seats(members: [Int], leaving: [Int]) -> List<Seat> {
+  var seats: List<Seat> = [:open(:first)], staying = 0
+  for member in members {
+    if leaving.has(member) {
+      seats.append([:open(:before(member)), :open(:after(member))])
+    } else {
+      seats.append([
+        :open(:at(staying)),
+        :open(:before(member)),
+        :taken(member),
+        :open(:after(member)),
+      ])
+      staying += 1
+    }
+  }
+
+  seats + [:open(:at(staying)), :open(:last)]
+}
+
+data Arrival { member: Int, to: Int, spot: Spot<Int> }
+
+// Takes the arrivals out of wherever they are, and seats them in the order given.
+fn Model.seated(self, arrivals: [Arrival]) -> Model? {
+  leaving = arrivals.map(arrival => arrival.member)
+  var next = Model {}, seated = 0
+  for column in @columns {
+    var members = List<Int>()
+    for seat in seats(column.members, leaving) {
+      match seat {
+        :taken(member) => members.push(member)
+        :open(spot) => for arrival in arrivals.filter(
+          each => each.to == column.key and each.spot == spot
+        ) {
+          members.push(arrival.member)
+          seated += 1
+        }
+      }
+    }
+
+    next.columns.push(Column { ..column, members })
+  }
+
+  if seated == arrivals.size { next } else { none }
+}
+
+// Returns none if the step is refused.
+fn Model.after(self, step: Step) -> Model? {
+  var next = copy self
+  match step {
+    :add_group(key, limits, members) => next.columns.push(Column { key, limits, members })
+    :set_limits(key, limits) => next.columns[try @find(key)].limits = limits
+    :add(member, to, spot) => {
+      if @everyone().has(member) { return none }
+      next = try @seated([Arrival { member, to, spot }])
+    }
+    :remove(member) => next.columns[try @find_holder(member)].members.retain(each => each != member)
+    :move(member, to, spot) => {
+      if not @everyone().has(member) { return none }
+      next = try @seated([Arrival { member, to, spot }])
+    }
+    :swap(a, b) => {
+      if not (@everyone().has(a) and @everyone().has(b)) { return none }
+      for edit column in next.columns {
+        column.members =
+          column.members.map(each => if each == a { b } else if each == b { a } else { each })
+      }
+    }
+  }
+
+  if next.keeps_rules() { next } else { none }
+}
+
+fn apply(edit real: Roster<Int, Int>, step: Step) {
+  match step {
+    :add_group(key, limits, members) => real.add_group(key, limits, members)
+    :set_limits(key, limits) => real.set_limits(key, limits)
+    :add(member, to, spot) => real.add(member, to, spot)
+    :remove(member) => real.remove(member)
+    :move(member, to, spot) => real.move(member, to, spot)
+    :swap(a, b) => real.swap(a, b)
+  }
+}
+
+fn is_accepted(edit real: Roster<Int, Int>, step: Step) -> Bool {
+  apply(edit real, step) catch _ { return false }
+  true
+}
+
+fn expect_same(real: Roster<Int, Int>, model: Model) {
+  expect real.groups() == model.columns.map(column => column.key)
+  expect real.group_count() == model.columns.size and real.member_count() == model.everyone().size
+  for column in model.columns {
+    expect real.members(column.key) == column.members and real.limits(column.key) == column.limits
+  }
+
+  for member in 0..member_keys {
+    holder = model.columns.first_where(column => column.members.has(member))
+    expect real.owner(member) == holder?.key
+    expect real.position(member)
+      == if holder is some(column) { column.members.find(member) } else { none }
+  }
+}
+
+fn draw_limits(edit rng: random.Rng) -> Limits {
+  min = if rng.below(3) == 0 { rng.below(3) } else { 0 }
+  Limits { min, max: if rng.below(2) == 0 { rng.below(7) } else { none } }
+}
+
+fn draw_members(edit rng: random.Rng) -> List<Int> {
+  List.filled_by(rng.below(4), _ => rng.below(member_keys))
+}
+
+// Most anchors are in the group, or nearly every step that had one would be refused.
+fn draw_spot(edit rng: random.Rng, model: Model, group: Int) -> Spot<Int> {
+  members =
+    model.columns.filter(column => column.key == group).flat_map(column => copy column.members)
+  anchor = rng.choice(members + [rng.below(member_keys)]) else panic("there's a choice")
+  match rng.below(5) {
+    0 => :first
+    1 => :last
+    2 => :at(rng.below(members.size + 3) - 1)
+    3 => :before(anchor)
+    else => :after(anchor)
+  }
+}
+
+fn draw_step(edit rng: random.Rng, model: Model) -> Step {
+  group = rng.below(group_keys)
+  member = rng.below(member_keys)
+  spot = draw_spot(edit rng, model, group)
+  match rng.below(12) {
+    0..=1 => :add_group(group, draw_limits(edit rng), draw_members(edit rng))
+    2 => :set_limits(group, draw_limits(edit rng))
+    3..=6 => :add(member, group, spot)
+    7 => :remove(member)
+    8..=10 => :move(member, group, spot)
+    else => :swap(member, rng.below(member_keys))
+  }
+}
+
+test "a roster agrees with the model after every step" (seed: u32) {
+  var rng = random.new(seed), real = Roster<Int, Int>.new(), model = Model {}
+  for _ in 0..150 {
+    step = draw_step(edit rng, model)
+    next = model.after(step)
+    expect (step, is_accepted(edit real, step)) == (step, next is not none)
+    if next is some(changed) { model = changed }
+    expect_same(real, model)
+  }
+}
