@@ -6,6 +6,8 @@
 
 pub module
 
+part batches
+
 // The fewest and the most members that a group may hold. `Limits {}` allows any number.
 pub data Limits { min: Size = 0, max: Size? = none }
 

@@ -144,6 +144,64 @@ test "two members trade places, even in full groups" {
   expect picture_of(board) == "x:cbe y:da"
 }
 
+fn go(member: Text, to: Text, spot: Spot<Text> = :last) -> Transfer<Text, Text> {
+  Transfer { member, to, spot }
+}
+
+fn after_batch(batch: [Transfer<Text, Text>]) -> Text {
+  var board = board_of("x:abcd y:efg z:")
+  board.transfer(batch)
+  picture_of(board)
+}
+
+test "members that move together keep their order, however they're listed" {
+  var board = board_of("x:abcd y:efg z:hi")
+  board.move_all(["g", "d", "e", "a"], "z", :after("h"))
+  expect picture_of(board) == "x:bc y:f z:hadegi"
+  board.move_all(["g", "h"], "z", :at(1))
+  expect picture_of(board) == "x:bc y:f z:ahgdei"
+  expect after_batch([go("a", "y", :first), go("c", "y", :first)]) == "x:bd y:acefg z:"
+}
+
+test "a batch's spots refer to the groups as they were" {
+  expect after_batch([go("b", "y", :before("f")), go("f", "x", :after("b"))]) == "x:afcd y:ebg z:"
+  expect after_batch([go("a", "x", :before("b")), go("b", "x", :before("a"))]) == "x:bacd y:efg z:"
+  expect after_batch([go("a", "z"), go("e", "x", :at(1))]) == "x:becd y:fg z:a"
+  expect after_batch([go("a", "z"), go("b", "z", :after("a"))]) fails :no_such_spot(
+    "z",
+    :after("a"),
+  )
+  expect after_batch([go("a", "z"), go("e", "x", :at(4))]) fails :no_such_spot("x", :at(4))
+}
+
+test "different spots in the same gap each stay close to what they name" {
+  expect after_batch([go("a", "y", :before("f")), go("b", "y", :at(1)), go("c", "y", :after("e"))])
+    == "x:d y:ecbafg z:"
+  expect after_batch([go("a", "y", :before("e")), go("b", "y", :first)]) == "x:cd y:baefg z:"
+  expect after_batch([go("a", "y", :last), go("b", "y", :after("g"))]) == "x:cd y:efgba z:"
+}
+
+test "full groups can trade members in a batch" {
+  var board = board_of("x:ab y:cd z:ef")
+  for group in board.groups() { board.set_limits(group, Limits { min: 2, max: 2 }) }
+  board.transfer([go("a", "y"), go("c", "z"), go("e", "x")])
+  expect picture_of(board) == "x:be y:da z:fc"
+}
+
+test "one bad transfer stops the whole batch" {
+  var board = board_of("x:ab y:c z:d")
+  board.set_limits("z", Limits { min: 1, max: 1 })
+  fine = go("a", "y")
+  expect board.transfer([fine, go("b", "z")]) fails :too_many("z", 2, 1)
+  expect board.transfer([fine, go("d", "x")]) fails :too_few("z", 0, 1)
+  expect board.transfer([fine, go("q", "x")]) fails :no_such_member("q")
+  expect board.transfer([fine, go("b", "q")]) fails :no_such_group("q")
+  expect board.transfer([fine, go("b", "x", :after("q"))]) fails :no_such_spot("x", :after("q"))
+  expect board.transfer([fine, fine]) fails :listed_twice("a")
+  board.transfer([])
+  expect picture_of(board) == "x:ab y:c z:d"
+}
+
 fn message(refusal: Refusal<Text, Text>) -> Text { "{refusal}" }
 
 test "a refusal says what's wrong" {

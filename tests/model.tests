@@ -1,7 +1,7 @@
 // Compares a Roster with a slow, plain model, through random changes. The model has no lookup
 // table. It makes each change on a copy, and keeps that only if the rules still hold.
 import random
-import roster { Limits, Roster, Spot }
+import roster { Limits, Roster, Spot, Transfer }
 
 type Step =
   | add_group(Int, Limits, List<Int>)
@@ -10,6 +10,8 @@ type Step =
   | remove(Int)
   | move(Int, Int, Spot<Int>)
   | swap(Int, Int)
+  | transfer(List<Arrival>)
+  | move_all(List<Int>, Int, Spot<Int>)
 
 // Keys are few, so that steps often name the same ones.
 const group_keys = 5
@@ -55,7 +57,7 @@ fn seats(members: [Int], leaving: [Int]) -> List<Seat> {
   seats + [:open(:at(staying)), :open(:last)]
 }
 
-data Arrival { member: Int, to: Int, spot: Spot<Int> }
+type Arrival = Transfer<Int, Int>
 
 // Takes the arrivals out of wherever they are, and seats them in the order given.
 fn Model.seated(self, arrivals: [Arrival]) -> Model? {
@@ -81,6 +83,12 @@ fn Model.seated(self, arrivals: [Arrival]) -> Model? {
   if seated == arrivals.size { next } else { none }
 }
 
+// Seats members in the order that they have now, and not in the batch's.
+fn Model.transferred(self, batch: [Arrival]) -> Model? {
+  in_order = @everyone().filter_map(member => batch.find_where(each => each.member == member))
+  if in_order.size == batch.size { @seated(in_order.map(at => batch[at])) } else { none }
+}
+
 // Returns none if the step is refused.
 fn Model.after(self, step: Step) -> Model? {
   var next = copy self
@@ -92,10 +100,10 @@ fn Model.after(self, step: Step) -> Model? {
       next = try @seated([Arrival { member, to, spot }])
     }
     :remove(member) => next.columns[try @find_holder(member)].members.retain(each => each != member)
-    :move(member, to, spot) => {
-      if not @everyone().has(member) { return none }
-      next = try @seated([Arrival { member, to, spot }])
-    }
+    :move(member, to, spot) => next = try @transferred([Arrival { member, to, spot }])
+    :transfer(batch) => next = try @transferred(batch)
+    :move_all(members, to, spot) =>
+      next = try @transferred(members.map(member => Arrival { member, to, spot }))
     :swap(a, b) => {
       if not (@everyone().has(a) and @everyone().has(b)) { return none }
       for edit column in next.columns {
@@ -116,6 +124,8 @@ fn apply(edit real: Roster<Int, Int>, step: Step) {
     :remove(member) => real.remove(member)
     :move(member, to, spot) => real.move(member, to, spot)
     :swap(a, b) => real.swap(a, b)
+    :transfer(batch) => real.transfer(batch)
+    :move_all(members, to, spot) => real.move_all(members, to, spot)
   }
 }
 
@@ -162,16 +172,37 @@ fn draw_spot(edit rng: random.Rng, model: Model, group: Int) -> Spot<Int> {
   }
 }
 
+// Returns some of the members in any order, and now and then a stranger or a repeat.
+fn draw_movers(edit rng: random.Rng, model: Model) -> List<Int> {
+  var movers = model.everyone()
+  rng.shuffle(edit movers)
+  movers.truncate(rng.below(6))
+  if rng.below(10) == 0 { movers.push(rng.below(member_keys)) }
+  movers
+}
+
+fn draw_batch(edit rng: random.Rng, model: Model) -> List<Arrival> {
+  var batch = List<Arrival>()
+  for member in draw_movers(edit rng, model) {
+    to = rng.choice(model.columns)?.key else rng.below(group_keys)
+    batch.push(Arrival { member, to, spot: draw_spot(edit rng, model, to) })
+  }
+
+  batch
+}
+
 fn draw_step(edit rng: random.Rng, model: Model) -> Step {
   group = rng.below(group_keys)
   member = rng.below(member_keys)
   spot = draw_spot(edit rng, model, group)
-  match rng.below(12) {
+  match rng.below(18) {
     0..=1 => :add_group(group, draw_limits(edit rng), draw_members(edit rng))
     2 => :set_limits(group, draw_limits(edit rng))
     3..=6 => :add(member, group, spot)
     7 => :remove(member)
     8..=10 => :move(member, group, spot)
+    11..=14 => :transfer(draw_batch(edit rng, model))
+    15..=16 => :move_all(draw_movers(edit rng, model), group, spot)
     else => :swap(member, rng.below(member_keys))
   }
 }
