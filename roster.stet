@@ -22,10 +22,15 @@ pub fn Limits.allows(self, size: Int) -> Bool {
 // front.
 pub type Spot<M: Owned> = first | last | at(Int) | before(M) | after(M)
 
+// What happens to a group's members when the group is removed.
+pub type Removal<G: Owned> = refuse | hand_back | send_to(G)
+
 // Why a change wasn't made.
 pub type Refusal<G: Owned, M: Owned> =
   | no_such_group(G)
   | group_exists(G)
+  | not_empty(G)
+  | into_itself(G)
   | no_such_member(M)
   | member_exists(M)
   | listed_twice(M)
@@ -38,6 +43,8 @@ Refusal<G: Shown + Owned, M: Shown + Owned> is Shown {
     match self {
       :no_such_group(group) => "there's no group {group}"
       :group_exists(group) => "there's already a group {group}"
+      :not_empty(group) => "{group} still has members"
+      :into_itself(group) => "{group} can't be merged into itself"
       :no_such_member(member) => "{member} isn't a member"
       :member_exists(member) => "{member} is already a member"
       :listed_twice(member) => "{member} is listed twice"
@@ -244,6 +251,106 @@ pub fn Roster.swap(edit self, a: M, b: M) fails Refusal<G, M> {
   @owners[b] = group_a
 }
 
+// Cuts a group at a spot. The members behind it go to a new group, which has its own limits.
+pub fn Roster.split(edit self, group: G, spot: Spot<M>, into: G, limits: Limits = Limits {})
+    fails Refusal<G, M> {
+  spec was = (old self).held_by(group)
+
+  claim succeeds
+    == (spot.index_in(was) is some(at)
+      and (old self).allows(group, at - was.size)
+      and (old self).members(into) is none
+      and limits.allows(was.size - at))
+  claim if fails { identical(self, old self) }
+  claim if succeeds {
+    spot.index_in(was) is some(at)
+      and @members(group) == was[..at]
+      and @members(into) == was[at..]
+      and @limits(group) == (old self).limits(group)
+      and @limits(into) == limits
+  }
+
+  claim @differs_only_in([group, into], old self)
+
+  at = find_spot(group, @group(group).members, spot)
+  if @groups.has(into) { fail Refusal<G, M>.group_exists(into) }
+  count = @groups[group].members.size - at
+  @check_growth(group, -count)
+  check_size<G, M>(into, limits, count)
+
+  members = @groups[group].members.split_off(at)
+  set_owner(edit @owners, members, into)
+  @groups[into] = Group { serial: @next_serial, limits, members }
+  @next_serial += 1
+}
+
+// Moves all of a group's members to a spot in another, and removes the group that they left.
+pub fn Roster.merge(edit self, group: G, into: G, spot: Spot<M> = :last) fails Refusal<G, M> {
+  spec moved = (old self).held_by(group)
+  spec was = (old self).held_by(into)
+
+  claim succeeds
+    == ((old self).members(group) is not none
+      and group != into
+      and (old self).can_take(into, moved.size, spot))
+  claim if fails { identical(self, old self) }
+  claim if succeeds {
+    spot.index_in(was) is some(at)
+      and @members(into) == inserted(was, at, moved)
+      and @members(group) is none
+  }
+
+  claim @differs_only_in([group, into], old self) and @limits(into) == (old self).limits(into)
+
+  count = @group(group).members.size
+  if group == into { fail Refusal<G, M>.into_itself(group) }
+  at = @find_room(into, count, spot)
+
+  members = take_group(edit @groups, group)
+  set_owner(edit @owners, members, into)
+  @groups[into].members.replace_range(at, at, members)
+}
+
+// Removes a group. If it has members, `removal` says whether to refuse, to remove those too and
+// return them in order, or to send them to the end of another group. Only `:hand_back` returns any.
+pub fn Roster.remove_group(edit self, group: G, removal: Removal<G> = :refuse) -> ignorable List<M>
+    fails Refusal<G, M> {
+  spec held = (old self).held_by(group)
+
+  claim succeeds
+    == ((old self).members(group) is not none and match removal {
+      :refuse => held.size == 0
+      :hand_back => true
+      :send_to(fallback) => fallback != group and (old self).allows(fallback, held.size)
+    })
+
+  claim if fails { identical(self, old self) } else { @members(group) is none }
+  claim if succeeds {
+    if removal is :send_to(fallback) {
+      result.size == 0
+        and @members(fallback) == (old self).held_by(fallback) + held
+        and @limits(fallback) == (old self).limits(fallback)
+        and @differs_only_in([group, fallback], old self)
+    } else {
+      result == held and @differs_only_in([group], old self)
+    }
+  }
+
+  is_empty = @group(group).members.is_empty()
+  match removal {
+    :refuse if not is_empty => fail Refusal<G, M>.not_empty(group)
+    :refuse | :hand_back => {
+      members = take_group(edit @groups, group)
+      clear_owner(edit @owners, members)
+      members
+    }
+    :send_to(fallback) => {
+      @merge(group, fallback)
+      []
+    }
+  }
+}
+
 // Returns a member's group and its position there.
 fn Roster.locate(self, member: M) -> (G, Int) {
   claim succeeds == (@owner(member) is not none)
@@ -347,6 +454,34 @@ fn set_owner<G: Copy + Owned, M: Key + Copy + Owned>(
 
     owners[member] = group
   }
+}
+
+fn clear_owner<G: Owned, M: Key + Owned>(edit owners: Map<M, G>, members: [M]) {
+  claim every member: M {
+    if members.has(member) {
+      not owners.has(member)
+    } else {
+      identical(owners.get(member), (old owners).get(member))
+    }
+  }
+
+  for at, member in members {
+    invariant every other: M {
+      if members[..at].has(other) {
+        not owners.has(other)
+      } else {
+        identical(owners.get(other), (old owners).get(other))
+      }
+    }
+
+    _ = owners.swap_remove(member)
+  }
+}
+
+// Removes a group that's known to exist, and returns its members.
+fn take_group<G: Key + Owned, M: Owned>(edit groups: Map<G, Group<M>>, key: G) -> List<M> {
+  group = groups.swap_remove(key) else panic("the group was just looked up")
+  group.members
 }
 
 // The claims above are written in terms of these definitions, which are never compiled.

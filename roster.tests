@@ -202,11 +202,70 @@ test "one bad transfer stops the whole batch" {
   expect picture_of(board) == "x:ab y:c z:d"
 }
 
+fn after_split(spot: Spot<Text>) -> Text {
+  var board = board_of("x:abc y:d")
+  board.split("x", spot, "z")
+  picture_of(board)
+}
+
+test "a split sends the members behind the spot to a new group" {
+  expect after_split(each(:at(1), :after("a"), :before("b"))) == "x:a y:d z:bc"
+  expect after_split(:first) == "x: y:d z:abc" and after_split(:last) == "x:abc y:d z:"
+  expect after_split(:before("d")) fails :no_such_spot("x", :before("d"))
+}
+
+test "both halves of a split have to be within their limits" {
+  var board = board_of("x:abcd y:")
+  board.set_limits("x", Limits { min: 2 })
+  expect board.split("x", :at(1), "z") fails :too_few("x", 1, 2)
+  expect board.split("x", :at(2), "z", Limits { max: 1 }) fails :too_many("z", 2, 1)
+  expect board.split("x", :at(2), "y") fails :group_exists("y")
+  expect picture_of(board) == "x:abcd y:"
+}
+
+test "a merge moves a whole group to a spot, if there's room" {
+  var board = board_of("x:ab y:cd z:e")
+  board.set_limits("x", Limits { min: 2 })
+  board.set_limits("z", Limits { max: 2 })
+  expect board.merge("x", "z") fails :too_many("z", 3, 2)
+  expect board.merge("x", "x") fails :into_itself("x")
+  board.merge("x", "y", :after("c"))
+  expect picture_of(board) == "y:cabd z:e"
+}
+
+test "by default, only an empty group can be removed" {
+  var board = board_of("w: x:ab y: z:")
+  expect board.remove_group("x") fails :not_empty("x")
+  expect board.remove_group("w") == []
+  expect board.remove_group("w") fails :no_such_group("w")
+  expect picture_of(board) == "x:ab y: z:"
+}
+
+test "a removed group's members can be handed back, and placed again" {
+  var board = board_of("x:ab y:c")
+  expect board.remove_group("x", :hand_back) == ["a", "b"]
+  expect board.owner("a") is none
+  board.add_group("x", members: ["b"])
+  expect picture_of(board) == "y:c x:b"
+}
+
+test "a removed group's members can be sent to a fallback that has room" {
+  var board = board_of("w: x:ab y:c z:")
+  board.set_limits("z", Limits { max: 1 })
+  expect board.remove_group("x", :send_to("z")) fails :too_many("z", 2, 1)
+  expect board.remove_group("x", :send_to("x")) fails :into_itself("x")
+  expect board.remove_group("w", :send_to("q")) fails :no_such_group("q")
+  expect board.remove_group("x", :send_to("y")) == []
+  expect picture_of(board) == "w: y:cab z:"
+}
+
 fn message(refusal: Refusal<Text, Text>) -> Text { "{refusal}" }
 
 test "a refusal says what's wrong" {
   expect message(:no_such_group("todo")) == "there's no group todo"
   expect message(:group_exists("todo")) == "there's already a group todo"
+  expect message(:not_empty("todo")) == "todo still has members"
+  expect message(:into_itself("todo")) == "todo can't be merged into itself"
   expect message(:no_such_member("a")) == "a isn't a member"
   expect message(:no_such_spot("todo", :at(7))) == "todo has no spot at(7)"
   expect message(:member_exists("a")) == "a is already a member"

@@ -1,7 +1,7 @@
 // Compares a Roster with a slow, plain model, through random changes. The model has no lookup
 // table. It makes each change on a copy, and keeps that only if the rules still hold.
 import random
-import roster { Limits, Roster, Spot, Transfer }
+import roster { Limits, Removal, Roster, Spot, Transfer }
 
 type Step =
   | add_group(Int, Limits, List<Int>)
@@ -12,6 +12,9 @@ type Step =
   | swap(Int, Int)
   | transfer(List<Arrival>)
   | move_all(List<Int>, Int, Spot<Int>)
+  | split(Int, Spot<Int>, Int, Limits)
+  | merge(Int, Int, Spot<Int>)
+  | remove_group(Int, Removal<Int>)
 
 // Keys are few, so that steps often name the same ones.
 const group_keys = 5
@@ -89,6 +92,25 @@ fn Model.transferred(self, batch: [Arrival]) -> Model? {
   if in_order.size == batch.size { @seated(in_order.map(at => batch[at])) } else { none }
 }
 
+// Returns a group's members in two parts, those ahead of the spot and those behind it.
+fn Model.cut(self, key: Int, spot: Spot<Int>) -> (List<Int>, List<Int>)? {
+  row = seats(@columns[try @find(key)].members, [])
+  at = try row.find(:open(spot))
+  (seated_in(row[..at]), seated_in(row[at..]))
+}
+
+fn seated_in(row: [Seat]) -> List<Int> {
+  row.filter_map(seat => if seat is :taken(member) { member } else { none })
+}
+
+fn Model.merged(self, key: Int, into: Int, spot: Spot<Int>) -> Model? {
+  var next = copy self
+  gone = next.columns.remove(try @find(key))
+  (ahead, behind) = try next.cut(into, spot)
+  next.columns[try next.find(into)].members = ahead + gone.members + behind
+  next
+}
+
 // Returns none if the step is refused.
 fn Model.after(self, step: Step) -> Model? {
   var next = copy self
@@ -104,6 +126,17 @@ fn Model.after(self, step: Step) -> Model? {
     :transfer(batch) => next = try @transferred(batch)
     :move_all(members, to, spot) =>
       next = try @transferred(members.map(member => Arrival { member, to, spot }))
+    :split(key, spot, into, limits) => {
+      (ahead, behind) = try @cut(key, spot)
+      next.columns[try @find(key)].members = ahead
+      next.columns.push(Column { key: into, limits, members: behind })
+    }
+    :merge(key, into, spot) => next = try @merged(key, into, spot)
+    :remove_group(key, :send_to(fallback)) => next = try @merged(key, fallback, :last)
+    :remove_group(key, removal) => {
+      gone = next.columns.remove(try @find(key))
+      if removal is :refuse and not gone.members.is_empty() { return none }
+    }
     :swap(a, b) => {
       if not (@everyone().has(a) and @everyone().has(b)) { return none }
       for edit column in next.columns {
@@ -126,6 +159,9 @@ fn apply(edit real: Roster<Int, Int>, step: Step) {
     :swap(a, b) => real.swap(a, b)
     :transfer(batch) => real.transfer(batch)
     :move_all(members, to, spot) => real.move_all(members, to, spot)
+    :split(key, spot, into, limits) => real.split(key, spot, into, limits)
+    :merge(key, into, spot) => real.merge(key, into, spot)
+    :remove_group(key, removal) => real.remove_group(key, removal)
   }
 }
 
@@ -195,7 +231,8 @@ fn draw_step(edit rng: random.Rng, model: Model) -> Step {
   group = rng.below(group_keys)
   member = rng.below(member_keys)
   spot = draw_spot(edit rng, model, group)
-  match rng.below(18) {
+  other = rng.below(group_keys)
+  match rng.below(22) {
     0..=1 => :add_group(group, draw_limits(edit rng), draw_members(edit rng))
     2 => :set_limits(group, draw_limits(edit rng))
     3..=6 => :add(member, group, spot)
@@ -203,6 +240,10 @@ fn draw_step(edit rng: random.Rng, model: Model) -> Step {
     8..=10 => :move(member, group, spot)
     11..=14 => :transfer(draw_batch(edit rng, model))
     15..=16 => :move_all(draw_movers(edit rng, model), group, spot)
+    17 => :split(group, spot, other, draw_limits(edit rng))
+    18 => :merge(other, group, spot)
+    19 => :remove_group(group, :send_to(other))
+    20 => :remove_group(group, if rng.below(2) == 0 { :refuse } else { :hand_back })
     else => :swap(member, rng.below(member_keys))
   }
 }
