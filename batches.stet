@@ -14,18 +14,35 @@ pub data Transfer<G: Owned, M: Owned> { member: M, to: G, spot: Spot<M> = :last 
 // place that it leaves, and a numbered spot only counts the members that the batch doesn't name.
 pub fn Roster.transfer(edit self, batch: [Transfer<G, M>]) fails Refusal<G, M> {
   claim if fails { identical(self, old self) }
+  claim if succeeds {
+    every transfer in batch { @owner(transfer.member) == transfer.to }
+  }
+
+  claim every member: M {
+    batch.any(transfer => transfer.member == member) or @owner(member) == (old self).owner(member)
+  }
+
+  claim @has_limits_of(old self)
 
   plan = @plan(batch)
   positions = @positions(named_members(batch))
   var lineups = Map<G, List<M>>()
   for key, arrivals in plan.arrivals {
+    invariant every other: G {
+      lineups.has(other) == (plan.arrivals.has(other) and not _rest.has(other))
+    }
+
+    invariant every other, done in lineups {
+      @is_lineup(other, plan.transfers, done) and @groups[other].limits.allows(done.size)
+    }
+
     lineup = @line_up(key, arrivals, plan.transfers, positions)
     check_size<G, M>(key, @groups[key].limits, lineup.size)
     lineups[key] = lineup
   }
 
-  for key, lineup in take lineups { @groups[key].members = lineup }
-  for member, transfer in plan.transfers { @owners[member] = transfer.to }
+  store_lineups(edit @groups, lineups)
+  store_owners(edit @owners, plan.transfers)
 }
 
 // Moves several members to one spot, as a batch. They keep the order that they had, whatever order
@@ -42,8 +59,14 @@ type Plan<G: Key + Owned, M: Key + Owned> {
 }
 
 fn Roster.plan(self, batch: [Transfer<G, M>]) -> Plan<G, M> {
+  claim if succeeds {
+    is_index_of(result.transfers, batch) and @are_arrivals(result.arrivals, result.transfers)
+  }
+
   var transfers = Map<M, Transfer<G, M>>(), arrivals = Map<G, List<M>>()
-  for transfer in batch {
+  for at, transfer in batch {
+    invariant is_index_of(transfers, batch[..at]) and @are_arrivals(arrivals, transfers)
+
     member = transfer.member
     from = @owners.get(member) else fail Refusal<G, M>.no_such_member(member)
     if not @groups.has(transfer.to) { fail Refusal<G, M>.no_such_group(transfer.to) }
@@ -103,22 +126,35 @@ fn Roster.line_up(
   transfers: Map<M, Transfer<G, M>>,
   positions: Map<M, Int>,
 ) -> List<M> {
+  proved require @groups.has(key), arrives_once(arrivals, key, transfers)
+  claim if succeeds { @is_lineup(key, transfers, result) }
+
   group = @groups[key]
   var seats = List<Seat<M>>()
   for position, member in group.members {
+    invariant every other: M {
+      seats.map(seat => seat.member).count_of(other)
+        == if transfers.has(other) { 0 } else { group.members[..position].count_of(other) }
+    }
+
     if transfers.has(member) { continue }
     seats.push(Seat { member, rank: (position, own_side), serial: group.serial, position })
   }
 
   staying = seats.map(seat => seat.position)
-  for member in arrivals {
+  spec seated = seats.map(seat => seat.member)
+  for at, member in arrivals {
+    invariant seats.map(seat => seat.member) == seated + arrivals[..at]
+
     spot = transfers[member].spot
     rank = @rank(key, spot, staying, positions) else fail Refusal<G, M>.no_such_spot(key, spot)
     serial = @groups[@owners[member]].serial
     seats.push(Seat { member, rank, serial, position: positions[member] })
   }
 
+  spec unsorted = seats
   seats.sort_by(seat => (seat.rank, seat.serial, seat.position))
+  proof permutation_map(seats, unsorted, seat => seat.member)
   seats.map(seat => seat.member)
 }
 
@@ -133,5 +169,81 @@ fn Roster.rank(self, key: G, spot: Spot<M>, staying: [Int], positions: Map<M, In
     :before(anchor) | :after(anchor) if @owners.get(anchor) != key => none
     :before(anchor) => (positions[anchor], front_side)
     :after(anchor) => (positions[anchor], back_side)
+  }
+}
+
+fn store_lineups<G: Key + Owned, M: Owned>(
+  edit groups: Map<G, Group<M>>,
+  take lineups: Map<G, List<M>>,
+) {
+  claim every key: G {
+    if (old lineups).get(key) is some(members) {
+      (old groups).get(key) is some(was)
+        and identical(groups.get(key), some(Group { ..was, members }))
+    } else {
+      identical(groups.get(key), (old groups).get(key))
+    }
+  }
+
+  for key, lineup in take lineups { groups[key].members = lineup }
+}
+
+fn store_owners<G: Copy + Owned, M: Key + Copy + Owned>(
+  edit owners: Map<M, G>,
+  transfers: Map<M, Transfer<G, M>>,
+) {
+  claim every member: M {
+    identical(
+      owners.get(member),
+      if transfers.get(member) is some(transfer) {
+        some(transfer.to)
+      } else {
+        (old owners).get(member)
+      },
+    )
+  }
+
+  for member, transfer in transfers { owners[member] = transfer.to }
+}
+
+spec fn is_index_of<G: Key + Owned, M: Key + Owned>(
+  transfers: Map<M, Transfer<G, M>>,
+  batch: [Transfer<G, M>],
+) -> Bool {
+  (every transfer in batch { transfers.get(transfer.member) == transfer })
+    and every member, transfer in transfers { transfer.member == member and batch.has(transfer) }
+}
+
+spec fn Roster.are_arrivals(
+  self,
+  arrivals: Map<G, List<M>>,
+  transfers: Map<M, Transfer<G, M>>,
+) -> Bool {
+  (every member, transfer in transfers {
+    @owners.get(member) is some(from) and arrivals.has(from) and arrivals.has(transfer.to)
+  })
+    and every key, members in arrivals {
+      @groups.has(key) and arrives_once(members, key, transfers)
+    }
+}
+
+spec fn arrives_once<G: Key + Owned, M: Key + Owned>(
+  arrivals: [M],
+  key: G,
+  transfers: Map<M, Transfer<G, M>>,
+) -> Bool {
+  every member: M {
+    arrivals.count_of(member) == Int(transfers.get(member) is some(transfer) and transfer.to == key)
+  }
+}
+
+spec fn Roster.is_lineup(self, key: G, transfers: Map<M, Transfer<G, M>>, lineup: [M]) -> Bool {
+  every member: M {
+    lineup.count_of(member)
+      == if transfers.get(member) is some(transfer) {
+        Int(transfer.to == key)
+      } else {
+        Int(@owners.get(member) == key)
+      }
   }
 }
