@@ -13,19 +13,36 @@ pub data Transfer<G: Owned, M: Owned> { member: M, to: G, spot: Spot<M> = :last 
 // they had, with those from an older group first. A spot beside a member that's moving means the
 // place that it leaves, and a numbered spot only counts the members that the batch doesn't name.
 pub fn Roster.transfer(edit self, batch: [Transfer<G, M>]) fails Refusal<G, M> {
+  claim succeeds == (old self).can_transfer(batch)
   claim if fails { identical(self, old self) }
   claim if succeeds {
     every transfer in batch { @owner(transfer.member) == transfer.to }
   }
 
   claim every member: M {
-    batch.any(transfer => transfer.member == member) or @owner(member) == (old self).owner(member)
+    moves(batch, member) or @owner(member) == (old self).owner(member)
   }
 
   claim @has_limits_of(old self)
 
   plan = @plan(batch)
   positions = @positions(named_members(batch))
+  prove every key: G {
+    @held_by(key).count(member => not plan.transfers.has(member)) == @staying(key, batch)
+  } by {
+    count_same(
+      @held_by(key),
+      member => not plan.transfers.has(member),
+      member => not moves(batch, member),
+    )
+  }
+
+  prove every key: G {
+    plan.arrivals.has(key) or @staying(key, batch) == @held_by(key).size
+  } by {
+    prove plan.arrivals.has(key) or every member in @held_by(key) { not plan.transfers.has(member) }
+  }
+
   var lineups = Map<G, List<M>>()
   for key, arrivals in plan.arrivals {
     invariant every other: G {
@@ -34,6 +51,12 @@ pub fn Roster.transfer(edit self, batch: [Transfer<G, M>]) fails Refusal<G, M> {
 
     invariant every other, done in lineups {
       @is_lineup(other, plan.transfers, done) and @groups[other].limits.allows(done.size)
+    }
+
+    invariant every other, done in lineups { done.size == @size_after(other, batch) }
+    invariant every transfer in batch {
+      not lineups.has(transfer.to)
+        or @has_spot(transfer.to, transfer.spot, @staying(transfer.to, batch))
     }
 
     lineup = @line_up(key, arrivals, plan.transfers, positions)
@@ -59,12 +82,24 @@ type Plan<G: Key + Owned, M: Key + Owned> {
 }
 
 fn Roster.plan(self, batch: [Transfer<G, M>]) -> Plan<G, M> {
+  claim succeeds == @has_keys_for(batch)
+  claim if succeeds {
+    every key: G {
+      (result.arrivals.get(key)?.size else 0) == batch.count(transfer => transfer.to == key)
+    }
+  }
+
   claim if succeeds {
     is_index_of(result.transfers, batch) and @are_arrivals(result.arrivals, result.transfers)
   }
 
   var transfers = Map<M, Transfer<G, M>>(), arrivals = Map<G, List<M>>()
   for at, transfer in batch {
+    invariant @has_keys_for(batch[..at])
+    invariant every key: G {
+      (arrivals.get(key)?.size else 0) == batch[..at].count(each => each.to == key)
+    }
+
     invariant is_index_of(transfers, batch[..at]) and @are_arrivals(arrivals, transfers)
 
     member = transfer.member
@@ -127,11 +162,17 @@ fn Roster.line_up(
   positions: Map<M, Int>,
 ) -> List<M> {
   proved require @groups.has(key), arrives_once(arrivals, key, transfers)
-  claim if succeeds { @is_lineup(key, transfers, result) }
+  spec staying_count = @held_by(key).count(member => not transfers.has(member))
+  claim succeeds
+    == every member in arrivals { @has_spot(key, transfers[member].spot, staying_count) }
+  claim if succeeds {
+    @is_lineup(key, transfers, result) and result.size == staying_count + arrivals.size
+  }
 
   group = @groups[key]
   var seats = List<Seat<M>>()
   for position, member in group.members {
+    invariant seats.size == group.members[..position].count(other => not transfers.has(other))
     invariant every other: M {
       seats.map(seat => seat.member).count_of(other)
         == if transfers.has(other) { 0 } else { group.members[..position].count_of(other) }
@@ -145,6 +186,7 @@ fn Roster.line_up(
   spec seated = seats.map(seat => seat.member)
   for at, member in arrivals {
     invariant seats.map(seat => seat.member) == seated + arrivals[..at]
+    invariant every other in arrivals[..at] { @has_spot(key, transfers[other].spot, staying.size) }
 
     spot = transfers[member].spot
     rank = @rank(key, spot, staying, positions) else fail Refusal<G, M>.no_such_spot(key, spot)
@@ -160,6 +202,8 @@ fn Roster.line_up(
 
 // Returns none if the group has no such spot. `staying` has the positions of those that don't move.
 fn Roster.rank(self, key: G, spot: Spot<M>, staying: [Int], positions: Map<M, Int>) -> Rank? {
+  claim (result is not none) == @has_spot(key, spot, staying.size)
+
   end = @groups[key].members.size
   match spot {
     :first => (-1, back_side)
@@ -204,6 +248,44 @@ fn store_owners<G: Copy + Owned, M: Key + Copy + Owned>(
   }
 
   for member, transfer in transfers { owners[member] = transfer.to }
+}
+
+// Whether a batch makes sense, and would leave every group within its limits.
+pub spec fn Roster.can_transfer(self, batch: [Transfer<G, M>]) -> Bool {
+  @has_keys_for(batch)
+    and (every transfer in batch {
+      @has_spot(transfer.to, transfer.spot, @staying(transfer.to, batch))
+    })
+    and every key, group in @groups { @allows(key, @size_after(key, batch) - group.members.size) }
+}
+
+// Whether a batch's members and groups all exist, and no member moves twice.
+pub spec fn Roster.has_keys_for(self, batch: [Transfer<G, M>]) -> Bool {
+  batch.all_distinct(transfer => transfer.member) and every transfer in batch {
+    @owner(transfer.member) is not none and @members(transfer.to) is not none
+  }
+}
+
+// Whether a group has a spot, given how many of its members stay where they are.
+pub spec fn Roster.has_spot(self, group: G, spot: Spot<M>, staying: Int) -> Bool {
+  match spot {
+    :first | :last => true
+    :at(index) => 0 <= index <= staying
+    :before(anchor) | :after(anchor) => @owner(anchor) == group
+  }
+}
+
+pub spec fn Roster.size_after(self, group: G, batch: [Transfer<G, M>]) -> Int {
+  @staying(group, batch) + batch.count(transfer => transfer.to == group)
+}
+
+// How many of a group's members the batch doesn't move.
+pub spec fn Roster.staying(self, group: G, batch: [Transfer<G, M>]) -> Int {
+  @held_by(group).count(member => not moves(batch, member))
+}
+
+pub spec fn moves<G: Owned, M: Key + Owned>(batch: [Transfer<G, M>], member: M) -> Bool {
+  any transfer in batch { transfer.member == member }
 }
 
 spec fn is_index_of<G: Key + Owned, M: Key + Owned>(
