@@ -23,6 +23,12 @@ pub fn Roster.transfer(edit self, batch: [Transfer<G, M>]) fails Refusal<G, M> {
     moves(batch, member) or @owner(member) == (old self).owner(member)
   }
 
+  claim every a: M {
+    every b: M {
+      if (old self).is_ahead(a, b) and go_together(batch, a, b) { @is_ahead(a, b) }
+    }
+  }
+
   claim @has_limits_of(old self)
 
   plan = @plan(batch)
@@ -59,6 +65,8 @@ pub fn Roster.transfer(edit self, batch: [Transfer<G, M>]) fails Refusal<G, M> {
         or @has_spot(transfer.to, transfer.spot, @staying(transfer.to, batch))
     }
 
+    invariant every _, done in lineups { @keeps_order(plan.transfers, done) }
+
     lineup = @line_up(key, arrivals, plan.transfers, positions)
     check_size<G, M>(key, @groups[key].limits, lineup.size)
     lineups[key] = lineup
@@ -71,6 +79,20 @@ pub fn Roster.transfer(edit self, batch: [Transfer<G, M>]) fails Refusal<G, M> {
 // Moves several members to one spot, as a batch. They keep the order that they had, whatever order
 // they're listed in.
 pub fn Roster.move_all(edit self, members: [M], to: G, spot: Spot<M> = :last) fails Refusal<G, M> {
+  spec batch = members.map(member => Transfer { member, to, spot })
+
+  claim succeeds == (old self).can_transfer(batch)
+  claim if fails { identical(self, old self) }
+  claim if succeeds {
+    every member in members { @owner(member) == to }
+  }
+
+  claim every a in members {
+    every b in members {
+      if (old self).is_ahead(a, b) { @is_ahead(a, b) }
+    }
+  }
+
   @transfer(members.map(member => Transfer { member, to, spot }))
 }
 
@@ -129,11 +151,18 @@ fn named_members<G: Owned, M: Key + Copy + Owned>(batch: [Transfer<G, M>]) -> Se
 // Finds many members' positions in one pass over each of their groups. A search for each would make
 // a large batch take quadratic time.
 fn Roster.positions(self, wanted: Set<M>) -> Map<M, Int> {
+  claim @are_positions(result)
+
   var positions = Map<M, Int>()
   for member in wanted {
+    invariant @are_positions(positions)
+
     if positions.has(member) { continue }
     key = @owners.get(member) else continue
+    proof lookups_agree(self, key)
     for at, other in @groups[key].members {
+      invariant @are_positions(positions)
+
       if wanted.has(other) { positions[other] = at }
     }
   }
@@ -161,7 +190,7 @@ fn Roster.line_up(
   transfers: Map<M, Transfer<G, M>>,
   positions: Map<M, Int>,
 ) -> List<M> {
-  proved require @groups.has(key), arrives_once(arrivals, key, transfers)
+  proved require @groups.has(key), arrives_once(arrivals, key, transfers), @are_positions(positions)
   spec staying_count = @held_by(key).count(member => not transfers.has(member))
   claim succeeds
     == every member in arrivals { @has_spot(key, transfers[member].spot, staying_count) }
@@ -169,9 +198,18 @@ fn Roster.line_up(
     @is_lineup(key, transfers, result) and result.size == staying_count + arrivals.size
   }
 
+  claim if succeeds { @keeps_order(transfers, result) }
+
   group = @groups[key]
+  proof lookups_agree(self, key)
   var seats = List<Seat<M>>()
   for position, member in group.members {
+    invariant every seat in seats {
+      @has_origin_of(seat)
+        and not transfers.has(seat.member)
+        and seat.rank == (seat.position, own_side)
+    }
+
     invariant seats.size == group.members[..position].count(other => not transfers.has(other))
     invariant every other: M {
       seats.map(seat => seat.member).count_of(other)
@@ -185,6 +223,15 @@ fn Roster.line_up(
   staying = seats.map(seat => seat.position)
   spec seated = seats.map(seat => seat.member)
   for at, member in arrivals {
+    invariant every seat in seats {
+      @has_origin_of(seat)
+        and if transfers.get(seat.member) is some(transfer) {
+          @rank(key, transfer.spot, staying, positions) == seat.rank
+        } else {
+          seat.rank == (seat.position, own_side)
+        }
+    }
+
     invariant seats.map(seat => seat.member) == seated + arrivals[..at]
     invariant every other in arrivals[..at] { @has_spot(key, transfers[other].spot, staying.size) }
 
@@ -286,6 +333,39 @@ pub spec fn Roster.staying(self, group: G, batch: [Transfer<G, M>]) -> Int {
 
 pub spec fn moves<G: Owned, M: Key + Owned>(batch: [Transfer<G, M>], member: M) -> Bool {
   any transfer in batch { transfer.member == member }
+}
+
+// Whether two members both stay where they are, or both go to the same spot.
+pub spec fn go_together<G: Key + Owned, M: Key + Owned>(
+  batch: [Transfer<G, M>],
+  a: M,
+  b: M,
+) -> Bool {
+  (not moves(batch, a) and not moves(batch, b)) or any one in batch {
+    one.member == a and any other in batch {
+      other.member == b and other.to == one.to and other.spot == one.spot
+    }
+  }
+}
+
+spec fn Roster.are_positions(self, positions: Map<M, Int>) -> Bool {
+  every member, at in positions { @position(member) == at }
+}
+
+spec fn Roster.has_origin_of(self, seat: Seat<M>) -> Bool {
+  @owners.get(seat.member) is some(key)
+    and @groups.get(key)?.serial == seat.serial
+    and @position(seat.member) == seat.position
+}
+
+// Whether no member has overtaken one that has the same spot, or that stays as it does.
+spec fn Roster.keeps_order(self, transfers: Map<M, Transfer<G, M>>, lineup: [M]) -> Bool {
+  every i, later in lineup {
+    every j in 0..i {
+      not (@is_ahead(later, lineup[j])
+        and transfers.get(later)?.spot == transfers.get(lineup[j])?.spot)
+    }
+  }
 }
 
 spec fn is_index_of<G: Key + Owned, M: Key + Owned>(

@@ -498,6 +498,14 @@ pub spec fn Roster.has_limits_of(self, before: Roster<G, M>) -> Bool {
   every group: G { @limits(group) == before.limits(group) }
 }
 
+// Whether two members are in the same group, with `a` closer to its front.
+pub spec fn Roster.is_ahead(self, a: M, b: M) -> Bool {
+  @owner(a) == @owner(b)
+    and @position(a) is some(first)
+    and @position(b) is some(second)
+    and first < second
+}
+
 // Whether none of these is a member yet, and none is listed twice.
 pub spec fn Roster.are_new(self, members: [M]) -> Bool {
   every member in members { @owner(member) is none and members.count_of(member) == 1 }
