@@ -33,21 +33,7 @@ pub fn Roster.transfer(edit self, batch: [Transfer<G, M>]) fails Refusal<G, M> {
 
   plan = @plan(batch)
   positions = @positions(named_members(batch))
-  prove every key: G {
-    @held_by(key).count(member => not plan.transfers.has(member)) == @staying(key, batch)
-  } by {
-    count_same(
-      @held_by(key),
-      member => not plan.transfers.has(member),
-      member => not moves(batch, member),
-    )
-  }
-
-  prove every key: G {
-    plan.arrivals.has(key) or @staying(key, batch) == @held_by(key).size
-  } by {
-    prove plan.arrivals.has(key) or every member in @held_by(key) { not plan.transfers.has(member) }
-  }
+  proof staying_is_counted(self, batch, plan)
 
   var lineups = Map<G, List<M>>()
   for key, arrivals in plan.arrivals {
@@ -74,6 +60,7 @@ pub fn Roster.transfer(edit self, batch: [Transfer<G, M>]) fails Refusal<G, M> {
 
   store_lineups(edit @groups, lineups)
   store_owners(edit @owners, plan.transfers)
+  proof order_is_kept(old self, self, batch, plan.transfers)
 }
 
 // Moves several members to one spot, as a batch. They keep the order that they had, whatever order
@@ -276,7 +263,18 @@ fn store_lineups<G: Key + Owned, M: Owned>(
     }
   }
 
-  for key, lineup in take lineups { groups[key].members = lineup }
+  for key, edit lineup in lineups {
+    invariant every other: G {
+      if (old lineups).get(other) is some(members) and not _rest.has(other) {
+        (old groups).get(other) is some(was)
+          and identical(groups.get(other), some(Group { ..was, members }))
+      } else {
+        identical(groups.get(other), (old groups).get(other))
+      }
+    }
+
+    groups[key].members = lineup.take()
+  }
 }
 
 fn store_owners<G: Copy + Owned, M: Key + Copy + Owned>(
@@ -296,6 +294,8 @@ fn store_owners<G: Copy + Owned, M: Key + Copy + Owned>(
 
   for member, transfer in transfers { owners[member] = transfer.to }
 }
+
+// The claims of `transfer` are written in terms of these definitions, which are never compiled.
 
 // Whether a batch makes sense, and would leave every group within its limits.
 pub spec fn Roster.can_transfer(self, batch: [Transfer<G, M>]) -> Bool {
@@ -345,67 +345,5 @@ pub spec fn go_together<G: Key + Owned, M: Key + Owned>(
     one.member == a and any other in batch {
       other.member == b and other.to == one.to and other.spot == one.spot
     }
-  }
-}
-
-spec fn Roster.are_positions(self, positions: Map<M, Int>) -> Bool {
-  every member, at in positions { @position(member) == at }
-}
-
-spec fn Roster.has_origin_of(self, seat: Seat<M>) -> Bool {
-  @owners.get(seat.member) is some(key)
-    and @groups.get(key)?.serial == seat.serial
-    and @position(seat.member) == seat.position
-}
-
-// Whether no member has overtaken one that has the same spot, or that stays as it does.
-spec fn Roster.keeps_order(self, transfers: Map<M, Transfer<G, M>>, lineup: [M]) -> Bool {
-  every i, later in lineup {
-    every j in 0..i {
-      not (@is_ahead(later, lineup[j])
-        and transfers.get(later)?.spot == transfers.get(lineup[j])?.spot)
-    }
-  }
-}
-
-spec fn is_index_of<G: Key + Owned, M: Key + Owned>(
-  transfers: Map<M, Transfer<G, M>>,
-  batch: [Transfer<G, M>],
-) -> Bool {
-  (every transfer in batch { transfers.get(transfer.member) == transfer })
-    and every member, transfer in transfers { transfer.member == member and batch.has(transfer) }
-}
-
-spec fn Roster.are_arrivals(
-  self,
-  arrivals: Map<G, List<M>>,
-  transfers: Map<M, Transfer<G, M>>,
-) -> Bool {
-  (every member, transfer in transfers {
-    @owners.get(member) is some(from) and arrivals.has(from) and arrivals.has(transfer.to)
-  })
-    and every key, members in arrivals {
-      @groups.has(key) and arrives_once(members, key, transfers)
-    }
-}
-
-spec fn arrives_once<G: Key + Owned, M: Key + Owned>(
-  arrivals: [M],
-  key: G,
-  transfers: Map<M, Transfer<G, M>>,
-) -> Bool {
-  every member: M {
-    arrivals.count_of(member) == Int(transfers.get(member) is some(transfer) and transfer.to == key)
-  }
-}
-
-spec fn Roster.is_lineup(self, key: G, transfers: Map<M, Transfer<G, M>>, lineup: [M]) -> Bool {
-  every member: M {
-    lineup.count_of(member)
-      == if transfers.get(member) is some(transfer) {
-        Int(transfer.to == key)
-      } else {
-        Int(@owners.get(member) == key)
-      }
   }
 }

@@ -6,7 +6,7 @@
 
 pub module
 
-part batches
+part batches, proofs/lineups
 
 // The fewest and the most members that a group may hold. `Limits {}` allows any number.
 pub data Limits { min: Size = 0, max: Size? = none }
@@ -72,6 +72,8 @@ pub type Roster<G: Key + Copy + Owned, M: Key + Copy + Owned> {
   claim every _, key in @owners { @groups.has(key) }
   // Every group is within its limits.
   claim every _, group in @groups { group.limits.allows(group.members.size) }
+  // Nobody is lost. The two calls that remove members each say exactly whom.
+  claim every pub method except [remove, remove_group] { @has_lost_only([], old self) }
 
 pub fn Roster.new() -> Roster<G, M> {
   claim result.member_count() == 0 and result.group_count() == 0
@@ -171,6 +173,8 @@ pub fn Roster.remove(edit self, member: M) -> ignorable G fails Refusal<G, M> {
       and @limits(result) == (old self).limits(result)
       and @differs_only_in([result], old self)
   }
+
+  claim @has_lost_only(if succeeds { [member] } else { [] }, old self)
 
   (group, at) = @locate(member)
   @check_growth(group, -1)
@@ -336,6 +340,8 @@ pub fn Roster.remove_group(edit self, group: G, removal: Removal<G> = :refuse) -
     }
   }
 
+  claim if succeeds { @has_lost_only(result, old self) }
+
   is_empty = @group(group).members.is_empty()
   match removal {
     :refuse if not is_empty => fail Refusal<G, M>.not_empty(group)
@@ -496,6 +502,13 @@ pub spec fn Roster.differs_only_in(self, changed: [G], before: Roster<G, M>) -> 
 // Whether the two have the same groups, with the same limits.
 pub spec fn Roster.has_limits_of(self, before: Roster<G, M>) -> Bool {
   every group: G { @limits(group) == before.limits(group) }
+}
+
+// Whether the members who have left the roster are exactly those listed.
+pub spec fn Roster.has_lost_only(self, lost: [M], before: Roster<G, M>) -> Bool {
+  every member: M {
+    lost.has(member) == (before.owner(member) is not none and @owner(member) is none)
+  }
 }
 
 // Whether two members are in the same group, with `a` closer to its front.
