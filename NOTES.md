@@ -15,3 +15,13 @@ SPEC.md leaves these open. Each says what the package does today.
 4. A batch is judged by how the groups end, so full groups can trade members.
 5. Members that move together keep their relative order, and so do those that stay.
 6. No member is lost. One only leaves when it's removed, or is handed back as its group is removed.
+
+## Other rules that a user would notice
+- A group's minimum doesn't stop the whole group from being merged or removed.
+- A group can't be merged into itself, or be its own fallback. A fallback has to exist even if there's nobody to send to it.
+- A split may leave either half empty, if its limits allow that.
+- A group that's made by a split, or made again under an old key, counts as the newest.
+- Swapping a member with itself, or moving it beside itself, is accepted and changes nothing.
+- An empty batch is accepted, and so is `move_all` of no members, whatever group it names.
+- If a batch names several spots in the same gap, their members land in this order: `:first` or `:after` the member ahead, then `:at`, then `:before` the member behind or `:last`. A member that leaves still separates the spots on its two sides, and `:at` comes behind those.
+- If a change has several faults, its refusal names just one.

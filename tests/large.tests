@@ -1,0 +1,28 @@
+// These would run out of time if a batch searched a group for each member, or if removing a group
+// visited all the others.
+import roster { Limits, Roster, Transfer }
+
+const size = 200_000
+
+fn numbers() -> List<Int> { List.filled_by(size, n => n) }
+
+test "a batch can reverse a large, full group by naming an anchor for each member" {
+  var files = Roster<Int, Int>.new()
+  files.add_group(0, Limits { min: size, max: size }, numbers())
+  files.transfer(numbers()
+    .map(n => Transfer<Int, Int> { member: n, to: 0, spot: :before(size - 1 - n) }))
+  expect files.members(0) == numbers().reversed()
+}
+
+test "a large group can be scattered over many, and gathered again" {
+  var files = Roster<Int, Int>.new()
+  files.add_group(-1, members: numbers())
+  for n in 0..size { files.add_group(n, Limits { max: 1 }) }
+  everyone = copy (files.members(-1) else panic("it was just made"))
+  files.move_all(everyone, to: -1, spot: :first)
+  files.transfer(numbers().map(n => Transfer<Int, Int> { member: n, to: n }))
+  expect numbers().all(n => files.owner(n) == n)
+
+  for n in 0..size { files.remove_group(n, :send_to(-1)) }
+  expect files.groups() == [-1] and files.members(-1) == numbers()
+}
