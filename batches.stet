@@ -146,10 +146,7 @@ fn Roster.positions(self, wanted: Set<M>) -> Map<M, Int> {
 
     if positions.has(member) { continue }
     key = @owners.get(member) else continue
-    proof lookups_agree(self, key)
     for at, other in @groups[key].members {
-      invariant @are_positions(positions)
-
       if wanted.has(other) { positions[other] = at }
     }
   }

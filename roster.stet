@@ -389,7 +389,6 @@ fn Roster.check_new(self, members: [M]) {
 
   var seen = Set<M>()
   for at, member in members {
-    invariant @are_new(members[..at])
     invariant every other: M { seen.has(other) == members[..at].has(other) }
 
     if @owners.has(member) { fail Refusal<G, M>.member_exists(member) }
@@ -471,17 +470,7 @@ fn clear_owner<G: Owned, M: Key + Owned>(edit owners: Map<M, G>, members: [M]) {
     }
   }
 
-  for at, member in members {
-    invariant every other: M {
-      if members[..at].has(other) {
-        not owners.has(other)
-      } else {
-        identical(owners.get(other), (old owners).get(other))
-      }
-    }
-
-    _ = owners.swap_remove(member)
-  }
+  for member in members { _ = owners.swap_remove(member) }
 }
 
 // Removes a group that's known to exist, and returns its members.
@@ -566,11 +555,6 @@ pub spec fn without<M: Exact + Equal>(members: [M], member: M) -> [M] {
   if members.find(member) is some(at) { members.without(at) } else { members }
 }
 
-proof fn is_only_at<M: Exact>(members: [M], at: Int) {
-  require 0 <= at < members.size, members.count_of(members[at]) == 1
-  claim every index, other in members { index == at or not identical(other, members[at]) }
-}
-
 // Each place in a group is the one that its member's own lookups name.
 pub proof fn lookups_agree<G: Key + Copy + Owned, M: Key + Copy + Owned>(
   roster: Roster<G, M>,
@@ -578,8 +562,5 @@ pub proof fn lookups_agree<G: Key + Copy + Owned, M: Key + Copy + Owned>(
 ) {
   claim every at, member in roster.held_by(group) {
     roster.owner(member) == group and roster.position(member) == at
-  } by {
-    prove roster.held_by(group).count_of(member) == 1
-    is_only_at(roster.held_by(group), at)
   }
 }

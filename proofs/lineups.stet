@@ -90,9 +90,6 @@ proof fn staying_is_counted<G: Key + Copy + Owned, M: Key + Copy + Owned>(
 
   claim every key: G {
     plan.arrivals.has(key) or roster.staying(key, batch) == roster.held_by(key).size
-  } by {
-    prove plan.arrivals.has(key)
-      or every member in roster.held_by(key) { not plan.transfers.has(member) }
   }
 }
 
@@ -124,10 +121,8 @@ proof fn order_is_kept<G: Key + Copy + Owned, M: Key + Copy + Owned>(
   } by {
     prove transfers.get(a)?.spot == transfers.get(b)?.spot
       and transfers.get(a)?.to == transfers.get(b)?.to
-    prove after.owner(a) is not none and after.owner(a) == after.owner(b)
     if after.owner(a) is some(key) {
       if identical(after.groups.get(key), before.groups.get(key)) {
-        prove before.held_by(key).count_of(a) == 1
         prove before.owner(a) == key
       } else {
         stays_ahead(before, after, transfers, key, a, b)
@@ -149,7 +144,4 @@ proof fn stays_ahead<G: Key + Copy + Owned, M: Key + Copy + Owned>(
     after.owner(b) == key,
     before.keeps_order(transfers, after.held_by(key))
   claim after.is_ahead(a, b)
-
-  prove after.position(a) is some(at) and after.held_by(key).get(at) == a
-  prove after.position(b) is some(at) and after.held_by(key).get(at) == b
 }
