@@ -74,9 +74,13 @@ pub fn Roster.move_all(edit self, members: [M], to: G, spot: Spot<M> = :last) fa
     every member in members { @owner(member) == to }
   }
 
-  claim every a in members {
-    every b in members {
-      if (old self).is_ahead(a, b) { @is_ahead(a, b) }
+  claim every member: M {
+    members.has(member) or @owner(member) == (old self).owner(member)
+  }
+
+  claim every a: M {
+    every b: M {
+      if (old self).is_ahead(a, b) and members.has(a) == members.has(b) { @is_ahead(a, b) }
     }
   }
 

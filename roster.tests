@@ -259,6 +259,18 @@ test "a removed group's members can be sent to a fallback that has room" {
   expect picture_of(board) == "w: y:cab z:"
 }
 
+type Team = red | blue
+data Player { club: Text, number: Int }
+
+test "keys can be the caller's own variants and records" {
+  var teams = Roster<Team, Player>.new()
+  keeper = Player { club: "Rovers", number: 1 }
+  teams.add_group(:red, members: [keeper])
+  teams.add_group(:blue)
+  teams.move_all([keeper], :blue)
+  expect teams.owner(keeper) == :blue and teams.members(:red) == []
+}
+
 fn message(refusal: Refusal<Text, Text>) -> Text { "{refusal}" }
 
 test "a refusal says what's wrong" {
