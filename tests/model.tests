@@ -258,3 +258,25 @@ test "a roster agrees with the model after every step" (seed: u32) {
     expect_same(real, model)
   }
 }
+
+// Random batches seldom name two spots in the same gap, so this tries every pair.
+test "a batch agrees with the model for any two members and any two spots" {
+  var start = Roster<Int, Int>.new(), model = Model {}
+  for step in [Step.add_group(0, Limits {}, [0, 1]), Step.add_group(1, Limits {}, [2, 3, 4])] {
+    apply(edit start, step)
+    model = try model.after(step)
+  }
+
+  var spots: List<Spot<Int>> = [:first, :last]
+  for n in 0..5 { spots.append([:at(n), :before(n), :after(n)]) }
+  arrivals = spots.flat_map(spot => List.filled_by(5, member => Arrival { member, to: 1, spot }))
+  for one in arrivals {
+    for other in arrivals {
+      var real = copy start
+      step = Step.transfer([one, other])
+      next = model.after(step)
+      expect (step, is_accepted(edit real, step)) == (step, next is not none)
+      expect_same(real, next else model)
+    }
+  }
+}
