@@ -259,6 +259,18 @@ test "a removed group's members can be sent to a fallback that has room" {
   expect picture_of(board) == "w: y:cab z:"
 }
 
+test "a refusal names the key that's unknown, and not the other one" {
+  var board = board_of("x:ab y:c")
+  expect board.swap("q", "a") fails :no_such_member("q")
+  expect board.swap("a", "q") fails :no_such_member("q")
+  expect board.merge("q", "x") fails :no_such_group("q")
+  expect board.merge("x", "q") fails :no_such_group("q")
+  expect board.split("q", :first, "z") fails :no_such_group("q")
+  expect board.move("q", "x") fails :no_such_member("q")
+  expect board.move("a", "q") fails :no_such_group("q")
+  expect board.remove_group("q", :send_to("x")) fails :no_such_group("q")
+}
+
 type Team = red | blue
 data Player { club: Text, number: Int }
 

@@ -1,7 +1,7 @@
 // Compares a Roster with a slow, plain model, through random changes. The model has no lookup
 // table. It makes each change on a copy, and keeps that only if the rules still hold.
 import random
-import roster { Limits, Removal, Roster, Spot, Transfer }
+import roster { Limits, Refusal, Removal, Roster, Spot, Transfer }
 
 type Step =
   | add_group(Int, Limits, List<Int>)
@@ -149,6 +149,97 @@ fn Model.after(self, step: Step) -> Model? {
   if next.keeps_rules() { next } else { none }
 }
 
+type Fault = Refusal<Int, Int>
+
+fn Model.held_by(self, key: Int) -> List<Int> {
+  @columns.filter(column => column.key == key).flat_map(column => copy column.members)
+}
+
+fn fault_if(is_true: Bool, fault: Fault) -> List<Fault> {
+  if is_true { [fault] } else { [] }
+}
+
+fn size_faults(key: Int, limits: Limits, size: Int) -> List<Fault> {
+  most = limits.max else Int.max_value()
+  fault_if(size > most, :too_many(key, size, most))
+    + fault_if(size < limits.min, :too_few(key, size, limits.min))
+}
+
+// What's wrong with a group that some members leave, and that others join at these spots.
+fn Model.group_faults(
+  self,
+  key: Int,
+  leaving: [Int] = [],
+  joining: Int = 0,
+  spots: [Spot<Int>] = [],
+) -> List<Fault> {
+  column = @columns[@find(key) else return [:no_such_group(key)]]
+  row = seats(column.members, leaving)
+  size_faults(key, column.limits, seated_in(row).size + joining)
+    + spots.flat_map(spot => fault_if(not row.has(:open(spot)), :no_such_spot(key, spot)))
+}
+
+fn Model.unknown_members(self, members: [Int]) -> List<Fault> {
+  members.flat_map(member => fault_if(not @everyone().has(member), :no_such_member(member)))
+}
+
+fn Model.known_members(self, members: [Int]) -> List<Fault> {
+  members.flat_map(member => fault_if(@everyone().has(member), :member_exists(member)))
+}
+
+fn repeats(members: [Int]) -> List<Fault> {
+  members.flat_map(
+    member => fault_if(members.count(each => each == member) > 1, :listed_twice(member))
+  )
+}
+
+fn Model.new_group_faults(self, key: Int, limits: Limits, size: Int) -> List<Fault> {
+  fault_if(@find(key) is not none, :group_exists(key)) + size_faults(key, limits, size)
+}
+
+fn Model.batch_faults(self, batch: [Arrival]) -> List<Fault> {
+  movers = batch.map(arrival => arrival.member)
+  var faults = @unknown_members(movers) + repeats(movers)
+  for key in 0..group_keys {
+    spots = batch.filter(arrival => arrival.to == key).map(arrival => arrival.spot)
+    if @find(key) is not none or not spots.is_empty() {
+      faults += @group_faults(key, movers, spots.size, spots)
+    }
+  }
+
+  faults
+}
+
+// Returns every refusal that would be true of a step. The roster may give any one of them.
+fn Model.faults(self, step: Step) -> List<Fault> {
+  match step {
+    :add_group(key, limits, members) =>
+      @new_group_faults(key, limits, members.size) + @known_members(members) + repeats(members)
+    :set_limits(key, _) if @find(key) is none => [:no_such_group(key)]
+    :set_limits(key, limits) => size_faults(key, limits, @held_by(key).size)
+    :add(member, to, spot) => @known_members([member]) + @group_faults(to, [], 1, [spot])
+    :remove(member) =>
+      @unknown_members([member]) + @columns.flat_map(column => @group_faults(column.key, [member]))
+    :move(member, to, spot) => @batch_faults([Arrival { member, to, spot }])
+    :swap(a, b) => @unknown_members([a, b])
+    :transfer(batch) => @batch_faults(batch)
+    :move_all(members, to, spot) =>
+      @batch_faults(members.map(member => Arrival { member, to, spot }))
+    :split(key, spot, into, limits) => if @cut(key, spot) is some((_, behind)) {
+      @group_faults(key, behind) + @new_group_faults(into, limits, behind.size)
+    } else {
+      @group_faults(key, spots: [spot]) + fault_if(@find(into) is not none, :group_exists(into))
+    }
+    :merge(key, into, _) if key == into => @group_faults(key) + [:into_itself(key)]
+    :merge(key, into, spot) =>
+      @group_faults(key) + @group_faults(into, [], @held_by(key).size, [spot])
+    :remove_group(key, :send_to(fallback)) => @faults(:merge(key, fallback, :last))
+    :remove_group(key, :hand_back) => @group_faults(key)
+    :remove_group(key, :refuse) =>
+      @group_faults(key) + fault_if(not @held_by(key).is_empty(), :not_empty(key))
+  }
+}
+
 fn apply(edit real: Roster<Int, Int>, step: Step) {
   match step {
     :add_group(key, limits, members) => real.add_group(key, limits, members)
@@ -165,9 +256,24 @@ fn apply(edit real: Roster<Int, Int>, step: Step) {
   }
 }
 
-fn is_accepted(edit real: Roster<Int, Int>, step: Step) -> Bool {
-  apply(edit real, step) catch _ { return false }
-  true
+fn refusal_of(edit real: Roster<Int, Int>, step: Step) -> Fault? {
+  apply(edit real, step) catch refusal { return refusal }
+  none
+}
+
+// Takes a step in both, expects them to agree, and returns the model as it is then.
+fn take_step(edit real: Roster<Int, Int>, model: Model, step: Step) -> ignorable Model {
+  next = model.after(step)
+  faults = model.faults(step)
+  refusal = refusal_of(edit real, step)
+  expect (step, refusal is none) == (step, next is not none)
+  expect (step, faults.is_empty()) == (step, next is not none)
+  if refusal is some(given) {
+    expect (step, given, faults.has(given)) == (step, given, true)
+  }
+
+  expect_same(real, next else model)
+  next else model
 }
 
 fn expect_same(real: Roster<Int, Int>, model: Model) {
@@ -196,8 +302,7 @@ fn draw_members(edit rng: random.Rng) -> List<Int> {
 
 // Most anchors are in the group, or nearly every step that had one would be refused.
 fn draw_spot(edit rng: random.Rng, model: Model, group: Int) -> Spot<Int> {
-  members =
-    model.columns.filter(column => column.key == group).flat_map(column => copy column.members)
+  members = model.held_by(group)
   anchor = rng.choice(members + [rng.below(member_keys)]) else panic("there's a choice")
   match rng.below(5) {
     0 => :first
@@ -251,11 +356,7 @@ fn draw_step(edit rng: random.Rng, model: Model) -> Step {
 test "a roster agrees with the model after every step" (seed: u32) {
   var rng = random.new(seed), real = Roster<Int, Int>.new(), model = Model {}
   for _ in 0..150 {
-    step = draw_step(edit rng, model)
-    next = model.after(step)
-    expect (step, is_accepted(edit real, step)) == (step, next is not none)
-    if next is some(changed) { model = changed }
-    expect_same(real, model)
+    model = take_step(edit real, model, draw_step(edit rng, model))
   }
 }
 
@@ -263,8 +364,7 @@ test "a roster agrees with the model after every step" (seed: u32) {
 test "a batch agrees with the model for any two members and any two spots" {
   var start = Roster<Int, Int>.new(), model = Model {}
   for step in [Step.add_group(0, Limits {}, [0, 1]), Step.add_group(1, Limits {}, [2, 3, 4])] {
-    apply(edit start, step)
-    model = try model.after(step)
+    model = take_step(edit start, model, step)
   }
 
   var spots: List<Spot<Int>> = [:first, :last]
@@ -273,10 +373,7 @@ test "a batch agrees with the model for any two members and any two spots" {
   for one in arrivals {
     for other in arrivals {
       var real = copy start
-      step = Step.transfer([one, other])
-      next = model.after(step)
-      expect (step, is_accepted(edit real, step)) == (step, next is not none)
-      expect_same(real, next else model)
+      take_step(edit real, model, :transfer([one, other]))
     }
   }
 }
