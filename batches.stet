@@ -32,6 +32,79 @@ pub fn Roster.transfer(edit self, batch: [Transfer<G, M>]) fails Refusal<G, M> {
   claim @has_limits_of(old self)
 
   plan = @plan(batch)
+  lineups = @line_up_all(batch, plan)
+  @store(plan.transfers, lineups)
+  proof order_is_kept(old self, self, batch, plan.transfers)
+}
+
+// Moves several members to one spot, as a batch. They keep the order that they had, whatever order
+// they're listed in.
+pub fn Roster.move_all(edit self, members: [M], to: G, spot: Spot<M> = :last) fails Refusal<G, M> {
+  spec batch = members.map(member => Transfer { member, to, spot })
+
+  claim succeeds == (old self).can_transfer(batch)
+  claim if fails { identical(self, old self) }
+  claim if succeeds {
+    every member in members { @owner(member) == to }
+  }
+
+  claim every member: M {
+    members.has(member) or @owner(member) == (old self).owner(member)
+  }
+
+  claim every a: M {
+    every b: M {
+      if (old self).is_ahead(a, b) and members.has(a) == members.has(b) { @is_ahead(a, b) }
+    }
+  }
+
+  claim @has_limits_of(old self)
+
+  @transfer(members.map(member => Transfer { member, to, spot }))
+}
+
+// A batch, by member and by group. `arrivals` has each group that's touched, even if its members
+// only leave.
+type Plan<G: Key + Owned, M: Key + Owned> {
+  transfers: Map<M, Transfer<G, M>>,
+  arrivals: Map<G, List<M>>,
+}
+
+fn Roster.plan(self, batch: [Transfer<G, M>]) -> Plan<G, M> {
+  claim succeeds == @has_keys_for(batch)
+  claim if succeeds { @is_plan_for(result, batch) }
+
+  var transfers = Map<M, Transfer<G, M>>(), arrivals = Map<G, List<M>>()
+  for at, transfer in batch {
+    invariant @has_keys_for(batch[..at])
+    invariant every key: G {
+      (arrivals.get(key)?.size else 0) == batch[..at].count(each => each.to == key)
+    }
+
+    invariant is_index_of(transfers, batch[..at]) and @are_arrivals(arrivals, transfers)
+
+    member = transfer.member
+    from = @owners.get(member) else fail Refusal<G, M>.no_such_member(member)
+    if not @groups.has(transfer.to) { fail Refusal<G, M>.no_such_group(transfer.to) }
+    if transfers.has(member) { fail Refusal<G, M>.listed_twice(member) }
+
+    transfers[member] = transfer
+    arrivals.get_or_insert(transfer.to, []).push(member)
+    if not arrivals.has(from) { arrivals[from] = [] }
+  }
+
+  Plan { transfers, arrivals }
+}
+
+// Returns the new lineup of each group that the batch touches, if all are within their limits.
+fn Roster.line_up_all(self, batch: [Transfer<G, M>], plan: Plan<G, M>) -> Map<G, List<M>> {
+  proved require @has_keys_for(batch), @is_plan_for(plan, batch)
+  claim succeeds == @can_transfer(batch)
+  claim if succeeds { @are_lineups(result, plan.transfers) }
+  claim if succeeds {
+    every _, lineup in result { @keeps_order(plan.transfers, lineup) }
+  }
+
   positions = @positions(named_members(batch))
   proof staying_is_counted(self, batch, plan)
 
@@ -58,74 +131,7 @@ pub fn Roster.transfer(edit self, batch: [Transfer<G, M>]) fails Refusal<G, M> {
     lineups[key] = lineup
   }
 
-  store_lineups(edit @groups, lineups)
-  store_owners(edit @owners, plan.transfers)
-  proof order_is_kept(old self, self, batch, plan.transfers)
-}
-
-// Moves several members to one spot, as a batch. They keep the order that they had, whatever order
-// they're listed in.
-pub fn Roster.move_all(edit self, members: [M], to: G, spot: Spot<M> = :last) fails Refusal<G, M> {
-  spec batch = members.map(member => Transfer { member, to, spot })
-
-  claim succeeds == (old self).can_transfer(batch)
-  claim if fails { identical(self, old self) }
-  claim if succeeds {
-    every member in members { @owner(member) == to }
-  }
-
-  claim every member: M {
-    members.has(member) or @owner(member) == (old self).owner(member)
-  }
-
-  claim every a: M {
-    every b: M {
-      if (old self).is_ahead(a, b) and members.has(a) == members.has(b) { @is_ahead(a, b) }
-    }
-  }
-
-  @transfer(members.map(member => Transfer { member, to, spot }))
-}
-
-// A batch, by member and by group. `arrivals` has each group that's touched, even if its members
-// only leave.
-type Plan<G: Key + Owned, M: Key + Owned> {
-  transfers: Map<M, Transfer<G, M>>,
-  arrivals: Map<G, List<M>>,
-}
-
-fn Roster.plan(self, batch: [Transfer<G, M>]) -> Plan<G, M> {
-  claim succeeds == @has_keys_for(batch)
-  claim if succeeds {
-    every key: G {
-      (result.arrivals.get(key)?.size else 0) == batch.count(transfer => transfer.to == key)
-    }
-  }
-
-  claim if succeeds {
-    is_index_of(result.transfers, batch) and @are_arrivals(result.arrivals, result.transfers)
-  }
-
-  var transfers = Map<M, Transfer<G, M>>(), arrivals = Map<G, List<M>>()
-  for at, transfer in batch {
-    invariant @has_keys_for(batch[..at])
-    invariant every key: G {
-      (arrivals.get(key)?.size else 0) == batch[..at].count(each => each.to == key)
-    }
-
-    invariant is_index_of(transfers, batch[..at]) and @are_arrivals(arrivals, transfers)
-
-    member = transfer.member
-    from = @owners.get(member) else fail Refusal<G, M>.no_such_member(member)
-    if not @groups.has(transfer.to) { fail Refusal<G, M>.no_such_group(transfer.to) }
-    if transfers.has(member) { fail Refusal<G, M>.listed_twice(member) }
-
-    transfers[member] = transfer
-    arrivals.get_or_insert(transfer.to, []).push(member)
-    if not arrivals.has(from) { arrivals[from] = [] }
-  }
-
-  Plan { transfers, arrivals }
+  lineups
 }
 
 // Returns the members that move, and those that a spot is beside.
@@ -249,6 +255,24 @@ fn Roster.rank(self, key: G, spot: Spot<M>, staying: [Int], positions: Map<M, In
     :before(anchor) => (positions[anchor], front_side)
     :after(anchor) => (positions[anchor], back_side)
   }
+}
+
+// This is the only part of a batch that edits the roster, and it can't fail.
+fn Roster.store(edit self, transfers: Map<M, Transfer<G, M>>, take lineups: Map<G, List<M>>) {
+  proved require @are_lineups(lineups, transfers)
+  claim every member: M { @owner(member) == (old self).owner_after(member, transfers) }
+  claim every key: G {
+    if (old lineups).get(key) is some(lineup) {
+      @held_by(key) == lineup
+    } else {
+      identical(@groups.get(key), (old @groups).get(key))
+    }
+  }
+
+  claim @has_limits_of(old self)
+
+  store_lineups(edit @groups, lineups)
+  store_owners(edit @owners, transfers)
 }
 
 fn store_lineups<G: Key + Owned, M: Owned>(

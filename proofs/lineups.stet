@@ -24,6 +24,14 @@ spec fn Roster.keeps_order(self, transfers: Map<M, Transfer<G, M>>, lineup: [M])
   }
 }
 
+spec fn Roster.is_plan_for(self, plan: Plan<G, M>, batch: [Transfer<G, M>]) -> Bool {
+  is_index_of(plan.transfers, batch)
+    and @are_arrivals(plan.arrivals, plan.transfers)
+    and every key: G {
+      (plan.arrivals.get(key)?.size else 0) == batch.count(transfer => transfer.to == key)
+    }
+}
+
 // Whether the map has just the batch's transfers, each under its member.
 spec fn is_index_of<G: Key + Owned, M: Key + Owned>(
   transfers: Map<M, Transfer<G, M>>,
@@ -67,6 +75,26 @@ spec fn Roster.is_lineup(self, key: G, transfers: Map<M, Transfer<G, M>>, lineup
         Int(@owners.get(member) == key)
       }
   }
+}
+
+// Whether each group that's touched has a lineup, which is within its limits.
+spec fn Roster.are_lineups(
+  self,
+  lineups: Map<G, List<M>>,
+  transfers: Map<M, Transfer<G, M>>,
+) -> Bool {
+  (every member, transfer in transfers {
+    @owners.get(member) is some(from) and lineups.has(from) and lineups.has(transfer.to)
+  })
+    and every key, lineup in lineups {
+      @groups.get(key) is some(group)
+        and group.limits.allows(lineup.size)
+        and @is_lineup(key, transfers, lineup)
+    }
+}
+
+spec fn Roster.owner_after(self, member: M, transfers: Map<M, Transfer<G, M>>) -> G? {
+  if transfers.get(member) is some(transfer) { transfer.to } else { @owners.get(member) }
 }
 
 // A plan and its batch agree on who stays, and everyone does in a group that the plan doesn't
