@@ -6,7 +6,7 @@
 
 pub module
 
-part batches, proofs/lineups
+part batches, refusals, proofs/lineups
 
 // The fewest and the most members that a group may hold. `Limits {}` allows any number.
 pub data Limits { min: Size = 0, max: Size? = none }
@@ -118,6 +118,13 @@ pub fn Roster.add_group(edit self, group: G, limits: Limits = Limits {}, members
       and (old self).are_new(members)
       and limits.allows(members.size))
   claim if fails { identical(self, old self) }
+  claim if fails refusal {
+    @is_taken_group(refusal, group)
+      or @is_taken_member(refusal, members)
+      or refusal.is_repeat_in(members)
+      or refusal.is_bad_size(group, limits, members.size)
+  }
+
   claim if succeeds { @members(group) == members and @limits(group) == limits }
   claim @differs_only_in([group], old self)
 
@@ -134,6 +141,14 @@ pub fn Roster.add_group(edit self, group: G, limits: Limits = Limits {}, members
 pub fn Roster.set_limits(edit self, group: G, limits: Limits) fails Refusal<G, M> {
   claim succeeds == ((old self).members(group) is some(members) and limits.allows(members.size))
   claim if fails { identical(self, old self) }
+  claim if fails refusal {
+    if @members(group) is some(members) {
+      refusal.is_bad_size(group, limits, members.size)
+    } else {
+      @is_missing_group(refusal, group)
+    }
+  }
+
   claim if succeeds {
     @limits(group) == limits and @members(group) == (old self).members(group)
   }
@@ -150,6 +165,10 @@ pub fn Roster.add(edit self, member: M, to: G, spot: Spot<M> = :last) fails Refu
 
   claim succeeds == ((old self).owner(member) is none and (old self).can_take(to, 1, spot))
   claim if fails { identical(self, old self) }
+  claim if fails refusal {
+    @is_taken_member(refusal, [member]) or @is_bad_arrival(refusal, to, 1, spot)
+  }
+
   claim if succeeds {
     spot.index_in(was) is some(at) and @members(to) == inserted(was, at, [member])
   }
@@ -167,6 +186,14 @@ pub fn Roster.add(edit self, member: M, to: G, spot: Spot<M> = :last) fails Refu
 pub fn Roster.remove(edit self, member: M) -> ignorable G fails Refusal<G, M> {
   claim succeeds == ((old self).owner(member) is some(group) and (old self).allows(group, -1))
   claim if fails { identical(self, old self) }
+  claim if fails refusal {
+    if @owner(member) is some(from) {
+      @is_bad_growth(refusal, from, -1)
+    } else {
+      @is_missing_member(refusal, member)
+    }
+  }
+
   claim if succeeds {
     (old self).owner(member) == result
       and @members(result) == without((old self).held_by(result), member)
@@ -199,6 +226,14 @@ pub fn Roster.move(edit self, member: M, to: G, spot: Spot<M> = :last) fails Ref
     }
 
   claim if fails { identical(self, old self) }
+  claim if fails refusal {
+    match @owner(member) {
+      none => @is_missing_member(refusal, member)
+      some(from) if from == to => @is_missing_spot(refusal, to, spot, 1)
+      some(from) => @is_bad_growth(refusal, from, -1) or @is_bad_arrival(refusal, to, 1, spot)
+    }
+  }
+
   claim if succeeds {
     spot.index_for(member, was) is some(at)
       and @members(to) == inserted(without(was, member), at, [member])
@@ -230,6 +265,10 @@ pub fn Roster.move(edit self, member: M, to: G, spot: Spot<M> = :last) fails Ref
 pub fn Roster.swap(edit self, a: M, b: M) fails Refusal<G, M> {
   claim succeeds == ((old self).owner(a) is not none and (old self).owner(b) is not none)
   claim if fails { identical(self, old self) }
+  claim if fails refusal {
+    @is_missing_member(refusal, a) or @is_missing_member(refusal, b)
+  }
+
   claim if succeeds {
     every group: G {
       @held_by(group).size == (old self).held_by(group).size
@@ -266,6 +305,17 @@ pub fn Roster.split(edit self, group: G, spot: Spot<M>, into: G, limits: Limits 
       and (old self).members(into) is none
       and limits.allows(was.size - at))
   claim if fails { identical(self, old self) }
+  claim if fails refusal {
+    @is_missing_group(refusal, group)
+      or @is_taken_group(refusal, into)
+      or if spot.index_in(was) is some(at) {
+        @is_bad_growth(refusal, group, at - was.size)
+          or refusal.is_bad_size(into, limits, was.size - at)
+      } else {
+        @is_missing_spot(refusal, group, spot, 0)
+      }
+  }
+
   claim if succeeds {
     spot.index_in(was) is some(at)
       and @members(group) == was[..at]
@@ -298,6 +348,8 @@ pub fn Roster.merge(edit self, group: G, into: G, spot: Spot<M> = :last) fails R
       and group != into
       and (old self).can_take(into, moved.size, spot))
   claim if fails { identical(self, old self) }
+  claim if fails refusal { @is_bad_merge(refusal, group, into, spot) }
+
   claim if succeeds {
     spot.index_in(was) is some(at)
       and @members(into) == inserted(was, at, moved)
@@ -329,6 +381,14 @@ pub fn Roster.remove_group(edit self, group: G, removal: Removal<G> = :refuse) -
     })
 
   claim if fails { identical(self, old self) } else { @members(group) is none }
+  claim if fails refusal {
+    @is_missing_group(refusal, group) or match removal {
+      :refuse => refusal is :not_empty(named) and named == group and held.size > 0
+      :hand_back => false
+      :send_to(fallback) => @is_bad_merge(refusal, group, fallback, :last)
+    }
+  }
+
   claim if succeeds {
     if removal is :send_to(fallback) {
       result.size == 0
