@@ -15,6 +15,7 @@ pub data Transfer<G: Owned, M: Owned> { member: M, to: G, spot: Spot<M> = :last 
 pub fn Roster.transfer(edit self, batch: [Transfer<G, M>]) fails Refusal<G, M> {
   claim succeeds == (old self).can_transfer(batch)
   claim if fails { identical(self, old self) }
+  claim if fails refusal { @is_bad_batch(refusal, batch) }
   claim if succeeds {
     every transfer in batch { @owner(transfer.member) == transfer.to }
   }
@@ -44,6 +45,7 @@ pub fn Roster.move_all(edit self, members: [M], to: G, spot: Spot<M> = :last) fa
 
   claim succeeds == (old self).can_transfer(batch)
   claim if fails { identical(self, old self) }
+  claim if fails refusal { @is_bad_batch(refusal, batch) }
   claim if succeeds {
     every member in members { @owner(member) == to }
   }
@@ -72,6 +74,7 @@ type Plan<G: Key + Owned, M: Key + Owned> {
 
 fn Roster.plan(self, batch: [Transfer<G, M>]) -> Plan<G, M> {
   claim succeeds == @has_keys_for(batch)
+  claim if fails refusal { @is_bad_batch(refusal, batch) }
   claim if succeeds { @is_plan_for(result, batch) }
 
   var transfers = Map<M, Transfer<G, M>>(), arrivals = Map<G, List<M>>()
@@ -100,6 +103,7 @@ fn Roster.plan(self, batch: [Transfer<G, M>]) -> Plan<G, M> {
 fn Roster.line_up_all(self, batch: [Transfer<G, M>], plan: Plan<G, M>) -> Map<G, List<M>> {
   proved require @has_keys_for(batch), @is_plan_for(plan, batch)
   claim succeeds == @can_transfer(batch)
+  claim if fails refusal { @is_bad_batch(refusal, batch) }
   claim if succeeds { @are_lineups(result, plan.transfers) }
   claim if succeeds {
     every _, lineup in result { @keeps_order(plan.transfers, lineup) }
@@ -188,6 +192,13 @@ fn Roster.line_up(
   spec staying_count = @held_by(key).count(member => not transfers.has(member))
   claim succeeds
     == every member in arrivals { @has_spot(key, transfers[member].spot, staying_count) }
+  claim if fails refusal {
+    refusal is :no_such_spot(named, spot)
+      and named == key
+      and not @has_spot(key, spot, staying_count)
+      and any member in arrivals { transfers[member].spot == spot }
+  }
+
   claim if succeeds {
     @is_lineup(key, transfers, result) and result.size == staying_count + arrivals.size
   }

@@ -87,3 +87,20 @@ pub spec fn Roster.is_bad_merge(
       @is_bad_arrival(refusal, into, @held_by(group).size, spot)
     }
 }
+
+// A size that a batch's refusal gives is the one that the group would have at the end.
+pub spec fn Roster.is_bad_batch(self, refusal: Refusal<G, M>, batch: [Transfer<G, M>]) -> Bool {
+  match refusal {
+    :no_such_member(member) => moves(batch, member) and @owner(member) is none
+    :no_such_group(group) => batch.any(transfer => transfer.to == group) and @members(group) is none
+    :listed_twice(member) => batch.count(transfer => transfer.member == member) > 1
+    :no_such_spot(group, spot) => batch.any(
+      transfer => transfer.to == group and transfer.spot == spot
+    )
+      and @members(group) is not none
+      and not @has_spot(group, spot, @staying(group, batch))
+    :too_many(group, _, _) | :too_few(group, _, _) => @limits(group) is some(limits)
+      and refusal.is_bad_size(group, limits, @size_after(group, batch))
+    else => false
+  }
+}
