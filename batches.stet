@@ -280,7 +280,7 @@ fn Roster.store(edit self, transfers: Map<M, Transfer<G, M>>, take lineups: Map<
     }
   }
 
-  claim @has_limits_of(old self)
+  claim @has_limits_of(old self) and @keeps_group_order_of(old self)
 
   store_lineups(edit @groups, lineups)
   store_owners(edit @owners, transfers)

@@ -19,6 +19,14 @@ pub proof fn each_group_is_within_its_limits(board: Board, group: Text) {
   }
 }
 
+// So whatever the other claims say of older groups, a user can check with `groups()`.
+pub proof fn older_means_listed_earlier(board: Board, a: Text, b: Text) {
+  claim board.is_older(a, b)
+    == (board.groups().find(a) is some(first)
+      and board.groups().find(b) is some(second)
+      and first < second)
+}
+
 // Generic code is only proved for the types that something calls it with, so this makes every kind
 // of change with keys that are Text.
 pub fn call_with_text_keys(group: Text, member: Text, batch: [Transfer<Text, Text>]) {

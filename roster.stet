@@ -74,6 +74,13 @@ pub type Roster<G: Key + Copy + Owned, M: Key + Copy + Owned> {
   claim every _, group in @groups { group.limits.allows(group.members.size) }
   // Nobody is lost. The two calls that remove members each say exactly whom.
   claim every pub method except [remove, remove_group] { @has_lost_only([], old self) }
+  // No two groups are the same age, and the next one will be the newest.
+  claim every key, group in @groups {
+    group.serial < @next_serial
+      and every other_key, other in @groups { other_key == key or other.serial != group.serial }
+  }
+  // Groups never change their order, and a new one goes last.
+  claim every pub method { @keeps_group_order_of(old self) }
 
 pub fn Roster.new() -> Roster<G, M> {
   claim result.member_count() == 0 and result.group_count() == 0
@@ -108,7 +115,14 @@ pub fn Roster.position(self, member: M) -> Int? {
 }
 
 // Returns the groups' keys, oldest first.
-pub fn Roster.groups(self) -> List<G> { @groups.keys().sorted_by(key => @groups[key].serial) }
+pub fn Roster.groups(self) -> List<G> {
+  claim every group: G { result.count_of(group) == Int(@members(group) is not none) }
+  claim every at, group in result {
+    every earlier in 0..at { @is_older(result[earlier], group) }
+  }
+
+  @groups.keys().sorted_by(key => @groups[key].serial)
+}
 
 // Makes a group, which starts with the given new members in the given order.
 pub fn Roster.add_group(edit self, group: G, limits: Limits = Limits {}, members: [M] = [])
@@ -551,6 +565,22 @@ pub spec fn Roster.differs_only_in(self, changed: [G], before: Roster<G, M>) -> 
 // Whether the two have the same groups, with the same limits.
 pub spec fn Roster.has_limits_of(self, before: Roster<G, M>) -> Bool {
   every group: G { @limits(group) == before.limits(group) }
+}
+
+// Whether two groups exist, and `a` was made first.
+pub spec fn Roster.is_older(self, a: G, b: G) -> Bool {
+  @groups.get(a) is some(first) and @groups.get(b) is some(second) and first.serial < second.serial
+}
+
+// Whether the groups that remain are in the order that they had, and are older than any new one.
+pub spec fn Roster.keeps_group_order_of(self, before: Roster<G, M>) -> Bool {
+  every a: G {
+    every b: G {
+      if @groups.has(a) and @groups.has(b) and before.groups.has(a) {
+        @is_older(a, b) == (before.is_older(a, b) or not before.groups.has(b))
+      }
+    }
+  }
 }
 
 // Whether the members who have left the roster are exactly those listed.
