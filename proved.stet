@@ -19,6 +19,11 @@ pub proof fn each_group_is_within_its_limits(board: Board, group: Text) {
   }
 }
 
+pub proof fn the_counts_match_the_groups(board: Board) {
+  claim board.group_count() == board.groups().size
+  claim board.member_count() == board.groups().sum(group => board.held_by(group).size)
+}
+
 // So whatever the other claims say of older groups, a user can check with `groups()`.
 pub proof fn older_means_listed_earlier(board: Board, a: Text, b: Text) {
   claim board.is_older(a, b)

@@ -6,7 +6,7 @@
 
 pub module
 
-part batches, refusals, proofs/lineups
+part batches, refusals, proofs/counts, proofs/lineups
 
 // The fewest and the most members that a group may hold. `Limits {}` allows any number.
 pub data Limits { min: Size = 0, max: Size? = none }
@@ -88,9 +88,17 @@ pub fn Roster.new() -> Roster<G, M> {
   Roster { groups: Map(), owners: Map(), next_serial: 0 }
 }
 
-pub fn Roster.member_count(self) -> Size { @owners.size }
+pub fn Roster.member_count(self) -> Size {
+  claim result == @groups().sum(group => @held_by(group).size) by { sizes_add_up(self, @groups()) }
 
-pub fn Roster.group_count(self) -> Size { @groups.size }
+  @owners.size
+}
+
+pub fn Roster.group_count(self) -> Size {
+  claim result == @groups().size
+
+  @groups.size
+}
 
 // Returns the key of the member's group, or none if it isn't a member.
 pub fn Roster.owner(self, member: M) -> read G? {

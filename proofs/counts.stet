@@ -1,0 +1,50 @@
+// The lemmas that tie `member_count` to what the groups hold.
+
+part of roster
+
+// The groups' members, laid end to end, are the keys of the lookup table in some order.
+proof fn sizes_add_up<G: Key + Copy + Owned, M: Key + Copy + Owned>(
+  roster: Roster<G, M>,
+  keys: [G],
+) {
+  require every key: G { keys.count_of(key) == Int(roster.members(key) is not none) }
+  claim keys.sum(key => roster.held_by(key).size) == roster.owners.size
+
+  spec everyone = roster.held_by_all(keys)
+  prove every member: M { everyone.count_of(member) == Int(roster.owners.has(member)) } by {
+    counted_with_its_group(roster, keys, member)
+  }
+
+  keys_are_listed_once(roster.owners)
+  same_counts_same_size(everyone, roster.owners.keys())
+}
+
+proof fn keys_are_listed_once<G: Owned, M: Key + Copy + Owned>(owners: Map<M, G>) {
+  claim every member: M { owners.keys().count_of(member) == Int(owners.has(member)) }
+}
+
+proof fn same_counts_same_size<M: Exact>(a: [M], b: [M]) {
+  require every member in a + b { a.count_of(member) == b.count_of(member) }
+  claim a.size == b.size by { permutation_size(a, b) }
+}
+
+spec fn Roster.held_by_all(self, keys: [G]) -> [M] {
+  claim result.size == keys.sum(key => @held_by(key).size)
+  claim every member in result { @owners.keys().has(member) }
+
+  last = keys.last() else return []
+  @held_by_all(keys[..keys.size - 1]) + @held_by(last)
+}
+
+proof fn counted_with_its_group<G: Key + Copy + Owned, M: Key + Copy + Owned>(
+  roster: Roster<G, M>,
+  keys: [G],
+  member: M,
+) {
+  claim roster.held_by_all(keys).count_of(member)
+    == if roster.owner(member) is some(key) { keys.count_of(key) } else { 0 }
+
+  if keys.size > 0 {
+    counted_with_its_group(roster, keys[..keys.size - 1], member)
+  }
+}
