@@ -24,6 +24,7 @@ pub fn Roster.transfer(edit self, batch: [Transfer<G, M>]) fails Refusal<G, M> {
     moves(batch, member) or @owner(member) == (old self).owner(member)
   }
 
+  claim if succeeds { @is_ordered_by(batch, old self) }
   claim every a: M {
     every b: M {
       if (old self).is_ahead(a, b) and go_together(batch, a, b) { @is_ahead(a, b) }
@@ -34,7 +35,9 @@ pub fn Roster.transfer(edit self, batch: [Transfer<G, M>]) fails Refusal<G, M> {
 
   plan = @plan(batch)
   lineups = @line_up_all(batch, plan)
+  spec stored = lineups
   @store(plan.transfers, lineups)
+  proof all_are_in_place(old self, self, batch, plan.transfers, stored)
   proof order_is_kept(old self, self, batch, plan.transfers)
 }
 
@@ -54,6 +57,7 @@ pub fn Roster.move_all(edit self, members: [M], to: G, spot: Spot<M> = :last) fa
     members.has(member) or @owner(member) == (old self).owner(member)
   }
 
+  claim if succeeds { @is_ordered_by(batch, old self) }
   claim every a: M {
     every b: M {
       if (old self).is_ahead(a, b) and members.has(a) == members.has(b) { @is_ahead(a, b) }
@@ -106,7 +110,7 @@ fn Roster.line_up_all(self, batch: [Transfer<G, M>], plan: Plan<G, M>) -> Map<G,
   claim if fails refusal { @is_bad_batch(refusal, batch) }
   claim if succeeds { @are_lineups(result, plan.transfers) }
   claim if succeeds {
-    every _, lineup in result { @keeps_order(plan.transfers, lineup) }
+    every _, lineup in result { @is_in_order(batch, lineup) }
   }
 
   positions = @positions(named_members(batch))
@@ -128,9 +132,9 @@ fn Roster.line_up_all(self, batch: [Transfer<G, M>], plan: Plan<G, M>) -> Map<G,
         or @has_spot(transfer.to, transfer.spot, @staying(transfer.to, batch))
     }
 
-    invariant every _, done in lineups { @keeps_order(plan.transfers, done) }
+    invariant every _, done in lineups { @is_in_order(batch, done) }
 
-    lineup = @line_up(key, arrivals, plan.transfers, positions)
+    lineup = @line_up(key, arrivals, plan.transfers, positions, proof_only(batch))
     check_size<G, M>(key, @groups[key].limits, lineup.size)
     lineups[key] = lineup
   }
@@ -187,7 +191,9 @@ fn Roster.line_up(
   arrivals: [M],
   transfers: Map<M, Transfer<G, M>>,
   positions: Map<M, Int>,
+  batch: ProofOnly<List<Transfer<G, M>>>,
 ) -> List<M> {
+  proved require is_index_of(transfers, batch)
   proved require @groups.has(key), arrives_once(arrivals, key, transfers), @are_positions(positions)
   spec staying_count = @held_by(key).count(member => not transfers.has(member))
   claim succeeds
@@ -203,18 +209,16 @@ fn Roster.line_up(
     @is_lineup(key, transfers, result) and result.size == staying_count + arrivals.size
   }
 
-  claim if succeeds { @keeps_order(transfers, result) }
+  claim if succeeds { @is_in_order(batch, result) }
 
   group = @groups[key]
   proof lookups_agree(self, key)
+  proof index_agrees(transfers, batch)
   var seats = List<Seat<M>>()
   for position, member in group.members {
-    invariant every seat in seats {
-      @has_origin_of(seat)
-        and not transfers.has(seat.member)
-        and seat.rank == (seat.position, own_side)
-    }
-
+    invariant every seat in seats { @is_seat(key, batch, seat) }
+    invariant every index, seat in seats { is_numbered(group.members, batch, index, seat.position) }
+    invariant seats.size == staying_in_first(group.members, position, batch)
     invariant seats.size == group.members[..position].count(other => not transfers.has(other))
     invariant every other: M {
       seats.map(seat => seat.member).count_of(other)
@@ -226,22 +230,17 @@ fn Roster.line_up(
   }
 
   staying = seats.map(seat => seat.position)
+  prove every index, at in staying { is_numbered(group.members, batch, index, at) }
+  prove is_numbered(group.members, batch, staying.size, group.members.size)
   spec seated = seats.map(seat => seat.member)
   for at, member in arrivals {
-    invariant every seat in seats {
-      @has_origin_of(seat)
-        and if transfers.get(seat.member) is some(transfer) {
-          @rank(key, transfer.spot, staying, positions) == seat.rank
-        } else {
-          seat.rank == (seat.position, own_side)
-        }
-    }
-
+    invariant every seat in seats { @is_seat(key, batch, seat) }
     invariant seats.map(seat => seat.member) == seated + arrivals[..at]
     invariant every other in arrivals[..at] { @has_spot(key, transfers[other].spot, staying.size) }
 
     spot = transfers[member].spot
     rank = @rank(key, spot, staying, positions) else fail Refusal<G, M>.no_such_spot(key, spot)
+    prove @is_rank_of(key, batch, spot, rank)
     serial = @groups[@owners[member]].serial
     seats.push(Seat { member, rank, serial, position: positions[member] })
   }
@@ -249,6 +248,7 @@ fn Roster.line_up(
   spec unsorted = seats
   seats.sort_by(seat => (seat.rank, seat.serial, seat.position))
   proof permutation_map(seats, unsorted, seat => seat.member)
+  proof sorted_seats_are_in_order(self, key, batch, seats)
   seats.map(seat => seat.member)
 }
 
@@ -271,15 +271,7 @@ fn Roster.rank(self, key: G, spot: Spot<M>, staying: [Int], positions: Map<M, In
 // This is the only part of a batch that edits the roster, and it can't fail.
 fn Roster.store(edit self, transfers: Map<M, Transfer<G, M>>, take lineups: Map<G, List<M>>) {
   proved require @are_lineups(lineups, transfers)
-  claim every member: M { @owner(member) == (old self).owner_after(member, transfers) }
-  claim every key: G {
-    if (old lineups).get(key) is some(lineup) {
-      @held_by(key) == lineup
-    } else {
-      identical(@groups.get(key), (old @groups).get(key))
-    }
-  }
-
+  claim @has_stored(old self, transfers, old lineups)
   claim @has_limits_of(old self) and @keeps_group_order_of(old self)
 
   store_lineups(edit @groups, lineups)

@@ -7,23 +7,6 @@ spec fn Roster.are_positions(self, positions: Map<M, Int>) -> Bool {
   every member, at in positions { @position(member) == at }
 }
 
-// Whether a seat says where its member came from.
-spec fn Roster.has_origin_of(self, seat: Seat<M>) -> Bool {
-  @owners.get(seat.member) is some(key)
-    and @groups.get(key)?.serial == seat.serial
-    and @position(seat.member) == seat.position
-}
-
-// Whether no member has overtaken one that has the same spot, or that stays as it does.
-spec fn Roster.keeps_order(self, transfers: Map<M, Transfer<G, M>>, lineup: [M]) -> Bool {
-  every i, later in lineup {
-    every j in 0..i {
-      not (@is_ahead(later, lineup[j])
-        and transfers.get(later)?.spot == transfers.get(lineup[j])?.spot)
-    }
-  }
-}
-
 spec fn Roster.is_plan_for(self, plan: Plan<G, M>, batch: [Transfer<G, M>]) -> Bool {
   is_index_of(plan.transfers, batch)
     and @are_arrivals(plan.arrivals, plan.transfers)
@@ -97,6 +80,22 @@ spec fn Roster.owner_after(self, member: M, transfers: Map<M, Transfer<G, M>>) -
   if transfers.get(member) is some(transfer) { transfer.to } else { @owners.get(member) }
 }
 
+// Whether the lineups and their members' owners are stored, and the other groups are as they were.
+spec fn Roster.has_stored(
+  self,
+  before: Roster<G, M>,
+  transfers: Map<M, Transfer<G, M>>,
+  lineups: Map<G, List<M>>,
+) -> Bool {
+  (every member: M { @owner(member) == before.owner_after(member, transfers) }) and every key: G {
+    if lineups.get(key) is some(lineup) {
+      @held_by(key) == lineup
+    } else {
+      identical(@groups.get(key), before.groups.get(key))
+    }
+  }
+}
+
 // A plan and its batch agree on who stays, and everyone does in a group that the plan doesn't
 // touch.
 proof fn staying_is_counted<G: Key + Copy + Owned, M: Key + Copy + Owned>(
@@ -121,55 +120,11 @@ proof fn staying_is_counted<G: Key + Copy + Owned, M: Key + Copy + Owned>(
   }
 }
 
-// If no lineup lets a member overtake another, those that go together keep their order.
-proof fn order_is_kept<G: Key + Copy + Owned, M: Key + Copy + Owned>(
-  before: Roster<G, M>,
-  after: Roster<G, M>,
-  batch: [Transfer<G, M>],
+proof fn index_agrees<G: Key + Owned, M: Key + Copy + Owned>(
   transfers: Map<M, Transfer<G, M>>,
+  batch: [Transfer<G, M>],
 ) {
   require is_index_of(transfers, batch)
-  require every member: M {
-    if transfers.get(member) is some(transfer) {
-      after.owner(member) == transfer.to
-    } else {
-      after.owner(member) == before.owner(member)
-    }
-  }
-
-  require every key: G {
-    identical(after.groups.get(key), before.groups.get(key))
-      or before.keeps_order(transfers, after.held_by(key))
-  }
-
-  claim every a: M {
-    every b: M {
-      if before.is_ahead(a, b) and go_together(batch, a, b) { after.is_ahead(a, b) }
-    }
-  } by {
-    prove transfers.get(a)?.spot == transfers.get(b)?.spot
-      and transfers.get(a)?.to == transfers.get(b)?.to
-    if after.owner(a) is some(key) {
-      if identical(after.groups.get(key), before.groups.get(key)) {
-        prove before.owner(a) == key
-      } else {
-        stays_ahead(before, after, transfers, key, a, b)
-      }
-    }
-  }
-}
-
-proof fn stays_ahead<G: Key + Copy + Owned, M: Key + Copy + Owned>(
-  before: Roster<G, M>,
-  after: Roster<G, M>,
-  transfers: Map<M, Transfer<G, M>>,
-  key: G,
-  a: M,
-  b: M,
-) {
-  require before.is_ahead(a, b), transfers.get(a)?.spot == transfers.get(b)?.spot
-  require after.owner(a) == key,
-    after.owner(b) == key,
-    before.keeps_order(transfers, after.held_by(key))
-  claim after.is_ahead(a, b)
+  claim every member: M { moves(batch, member) == transfers.has(member) }
+  claim every member: M { spot_of(batch, member) == transfers.get(member)?.spot }
 }
