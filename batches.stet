@@ -25,6 +25,11 @@ pub fn Roster.transfer(edit self, batch: [Transfer<G, M>]) fails Refusal<G, M> {
   }
 
   claim if succeeds { @is_ordered_by(batch, old self) }
+  claim if succeeds {
+    every transfer in batch { @is_at_its_spot(transfer, batch, old self) }
+  }
+
+  claim if succeeds { @has_older_groups_first(batch, old self) }
   claim every a: M {
     every b: M {
       if (old self).is_ahead(a, b) and go_together(batch, a, b) { @is_ahead(a, b) }
@@ -39,6 +44,8 @@ pub fn Roster.transfer(edit self, batch: [Transfer<G, M>]) fails Refusal<G, M> {
   @store(plan.transfers, lineups)
   proof all_are_in_place(old self, self, batch, plan.transfers, stored)
   proof order_is_kept(old self, self, batch, plan.transfers)
+  proof older_groups_go_first(old self, self, batch, plan.transfers)
+  proof all_are_at_their_spots(old self, self, batch, plan.transfers)
 }
 
 // Moves several members to one spot, as a batch. They keep the order that they had, whatever order
@@ -58,6 +65,11 @@ pub fn Roster.move_all(edit self, members: [M], to: G, spot: Spot<M> = :last) fa
   }
 
   claim if succeeds { @is_ordered_by(batch, old self) }
+  claim if succeeds {
+    every transfer in batch { @is_at_its_spot(transfer, batch, old self) }
+  }
+
+  claim if succeeds { @has_older_groups_first(batch, old self) }
   claim every a: M {
     every b: M {
       if (old self).is_ahead(a, b) and members.has(a) == members.has(b) { @is_ahead(a, b) }

@@ -1,7 +1,56 @@
-// The definitions by which a batch claims where each member ends up. They all read the roster as it
-// was before the batch.
+// The definitions by which a batch claims where each member ends up. The first two are what a
+// caller counts on. `is_ordered_by` is the whole rule, and the rest read the roster from before the
+// batch.
 
 part of roster
+
+// Whether a member is where it asked to be, with nobody in between but those who asked for the same
+// spot. A spot beside a member that moves too is left to `is_ordered_by`.
+pub spec fn Roster.is_at_its_spot(
+  self,
+  transfer: Transfer<G, M>,
+  batch: [Transfer<G, M>],
+  before: Roster<G, M>,
+) -> Bool {
+  opaque
+  member = transfer.member
+  if transfer.spot is :at(index) {
+    return before.held_by(transfer.to)
+        .count(other => not moves(batch, other) and @is_ahead(other, member))
+      == index
+  }
+
+  every other: M {
+    if @owner(other) == transfer.to and spot_of(batch, other) != transfer.spot {
+      match transfer.spot {
+        :first => @is_ahead(member, other)
+        :last => @is_ahead(other, member)
+        :before(anchor) =>
+          moves(batch, anchor) or @is_ahead(other, member) == @is_ahead(other, anchor)
+        :after(anchor) =>
+          moves(batch, anchor) or @is_ahead(member, other) == @is_ahead(anchor, other)
+        :at(_) => true
+      }
+    }
+  }
+}
+
+// Whether, of the members that went to the same spot, those from an older group are ahead.
+pub spec fn Roster.has_older_groups_first(
+  self,
+  batch: [Transfer<G, M>],
+  before: Roster<G, M>,
+) -> Bool {
+  every one in batch {
+    every other in batch {
+      if one.to == other.to
+          and one.spot == other.spot
+          and before.is_in_older_group(one.member, other.member) {
+        @is_ahead(one.member, other.member)
+      }
+    }
+  }
+}
 
 // Whether every two members of a group are in the order that the batch asks for. Only one lineup of
 // the group's members can be.

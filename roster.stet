@@ -6,7 +6,7 @@
 
 pub module
 
-part batches, order, refusals, proofs/counts, proofs/lineups, proofs/ranks
+part batches, order, refusals, proofs/counts, proofs/lineups, proofs/ranks, proofs/spots
 
 // The fewest and the most members that a group may hold. `Limits {}` allows any number.
 pub data Limits { min: Size = 0, max: Size? = none }

@@ -1,0 +1,148 @@
+// The lemmas that get the plainer claims of a batch from `is_ordered_by`.
+
+part of roster
+
+proof fn older_groups_go_first<G: Key + Copy + Owned, M: Key + Copy + Owned>(
+  before: Roster<G, M>,
+  after: Roster<G, M>,
+  batch: [Transfer<G, M>],
+  transfers: Map<M, Transfer<G, M>>,
+) {
+  require is_index_of(transfers, batch), after.is_ordered_by(batch, before)
+  require every member: M { after.owner(member) == before.owner_after(member, transfers) }
+  claim after.has_older_groups_first(batch, before)
+
+  index_agrees(transfers, batch)
+  prove every one in batch {
+    every other in batch {
+      if one.spot == other.spot and before.is_in_older_group(one.member, other.member) {
+        before.belongs_ahead(batch, one.member, other.member)
+      }
+    }
+  } by {
+    unfold before.belongs_ahead(batch, one.member, other.member)
+  }
+}
+
+proof fn all_are_at_their_spots<G: Key + Copy + Owned, M: Key + Copy + Owned>(
+  before: Roster<G, M>,
+  after: Roster<G, M>,
+  batch: [Transfer<G, M>],
+  transfers: Map<M, Transfer<G, M>>,
+) {
+  require is_index_of(transfers, batch), after.is_ordered_by(batch, before)
+  require every member: M { after.owner(member) == before.owner_after(member, transfers) }
+  require before.can_transfer(batch)
+  claim every transfer in batch { after.is_at_its_spot(transfer, batch, before) } by {
+    if transfer.spot is :at(index) {
+      is_at_numbered_spot(before, after, batch, transfers, transfer, index)
+    } else {
+      index_agrees(transfers, batch)
+      is_at_named_spot(before, after, batch, transfers, transfer)
+    }
+  }
+}
+
+proof fn is_at_named_spot<G: Key + Copy + Owned, M: Key + Copy + Owned>(
+  before: Roster<G, M>,
+  after: Roster<G, M>,
+  batch: [Transfer<G, M>],
+  transfers: Map<M, Transfer<G, M>>,
+  transfer: Transfer<G, M>,
+) {
+  require is_index_of(transfers, batch), after.is_ordered_by(batch, before)
+  require every member: M { after.owner(member) == before.owner_after(member, transfers) }
+  require batch.has(transfer), transfer.spot is not :at(_)
+  require every member: M {
+    if after.owner(member) == transfer.to { before.has_place_in(transfer.to, batch, member) }
+  }
+
+  claim after.is_at_its_spot(transfer, batch, before)
+
+  index_agrees(transfers, batch)
+  spec mover = transfer.member
+  prove after.owner(mover) == transfer.to and spot_of(batch, mover) == transfer.spot
+  prove every other: M {
+    if before.has_place_in(transfer.to, batch, other) and spot_of(batch, other) != transfer.spot {
+      match transfer.spot {
+        :first => before.belongs_ahead(batch, mover, other)
+        :last => before.belongs_ahead(batch, other, mover)
+        :before(anchor) => moves(batch, anchor)
+          or before.belongs_ahead(batch, other, mover) == before.belongs_ahead(batch, other, anchor)
+        :after(anchor) => moves(batch, anchor)
+          or before.belongs_ahead(batch, mover, other) == before.belongs_ahead(batch, anchor, other)
+        :at(_) => true
+      }
+    }
+  } by {
+    unfold before.belongs_ahead(batch, mover, other)
+    unfold before.belongs_ahead(batch, other, mover)
+    if transfer.spot is :before(beside) | :after(beside) {
+      unfold before.belongs_ahead(batch, beside, other)
+      unfold before.belongs_ahead(batch, other, beside)
+    }
+  }
+
+  unfold after.is_at_its_spot(transfer, batch, before)
+}
+
+proof fn is_at_numbered_spot<G: Key + Copy + Owned, M: Key + Copy + Owned>(
+  before: Roster<G, M>,
+  after: Roster<G, M>,
+  batch: [Transfer<G, M>],
+  transfers: Map<M, Transfer<G, M>>,
+  transfer: Transfer<G, M>,
+  index: Int,
+) {
+  require is_index_of(transfers, batch), after.is_ordered_by(batch, before)
+  require every member: M { after.owner(member) == before.owner_after(member, transfers) }
+  require batch.has(transfer), transfer.spot is :at(asked) and asked == index
+  require 0 <= index <= before.staying(transfer.to, batch)
+  claim after.is_at_its_spot(transfer, batch, before)
+
+  index_agrees(transfers, batch)
+  lookups_agree(before, transfer.to)
+  spec members = before.held_by(transfer.to)
+  prove after.owner(transfer.member) == transfer.to
+    and spot_of(batch, transfer.member) == transfer.spot
+  prove every at, other in members {
+    moves(batch, other)
+      or after.is_ahead(other, transfer.member)
+        == (staying_in_first(members, at + 1, batch) <= index)
+  } by {
+    prove after.owner(other) == transfer.to
+    unfold before.belongs_ahead(batch, other, transfer.member)
+  }
+
+  first_stayers_are_counted(
+    members,
+    members.size,
+    batch,
+    index,
+    other => not moves(batch, other) and after.is_ahead(other, transfer.member),
+  )
+  unfold after.is_at_its_spot(transfer, batch, before)
+}
+
+// A test that picks out the first `index` of those who stay is passed by that many.
+proof fn first_stayers_are_counted<G: Owned, M: Key + Owned>(
+  members: [M],
+  end: Int,
+  batch: [Transfer<G, M>],
+  index: Int,
+  is_picked: fn(M) -> Bool,
+) {
+  require 0 <= end <= members.size, index >= 0
+  require every at, member in members {
+    is_picked(member)
+      == (not moves(batch, member) and staying_in_first(members, at + 1, batch) <= index)
+  }
+
+  claim members[..end].count(is_picked) == min(index, staying_in_first(members, end, batch))
+
+  if end > 0 {
+    first_stayers_are_counted(members, end - 1, batch, index, is_picked)
+    prove staying_in_first(members, end, batch)
+      == staying_in_first(members, end - 1, batch) + Int(not moves(batch, members[end - 1]))
+  }
+}
