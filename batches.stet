@@ -156,6 +156,11 @@ fn Roster.line_up_all(self, batch: [Transfer<G, M>], plan: Plan<G, M>) -> Map<G,
 
 // Returns the members that move, and those that a spot is beside.
 fn named_members<G: Owned, M: Key + Copy + Owned>(batch: [Transfer<G, M>]) -> Set<M> {
+  claim every transfer in batch {
+    result.has(transfer.member)
+      and if transfer.spot is :before(anchor) | :after(anchor) { result.has(anchor) }
+  }
+
   var named = Set<M>()
   for transfer in batch {
     named.add(transfer.member)
@@ -169,14 +174,23 @@ fn named_members<G: Owned, M: Key + Copy + Owned>(batch: [Transfer<G, M>]) -> Se
 // a large batch take quadratic time.
 fn Roster.positions(self, wanted: Set<M>) -> Map<M, Int> {
   claim @are_positions(result)
+  claim every member in wanted { result.has(member) == @owners.has(member) }
 
   var positions = Map<M, Int>()
   for member in wanted {
     invariant @are_positions(positions)
+    invariant every done in wanted {
+      _rest.has(done) or positions.has(done) or not @owners.has(done)
+    }
 
     if positions.has(member) { continue }
     key = @owners.get(member) else continue
+    spec known = positions
     for at, other in @groups[key].members {
+      invariant @are_positions(positions)
+      invariant every found, _ in known { positions.has(found) }
+      invariant if @groups[key].members[..at].has(member) { positions.has(member) }
+
       if wanted.has(other) { positions[other] = at }
     }
   }
@@ -205,8 +219,12 @@ fn Roster.line_up(
   positions: Map<M, Int>,
   batch: ProofOnly<List<Transfer<G, M>>>,
 ) -> List<M> {
-  proved require is_index_of(transfers, batch)
   proved require @groups.has(key), arrives_once(arrivals, key, transfers), @are_positions(positions)
+  proved require is_index_of(transfers, batch)
+  proved require every member in arrivals {
+    positions.has(member) and @can_rank(transfers[member].spot, positions)
+  }
+
   spec staying_count = @held_by(key).count(member => not transfers.has(member))
   claim succeeds
     == every member in arrivals { @has_spot(key, transfers[member].spot, staying_count) }
@@ -266,6 +284,7 @@ fn Roster.line_up(
 
 // Returns none if the group has no such spot. `staying` has the positions of those that don't move.
 fn Roster.rank(self, key: G, spot: Spot<M>, staying: [Int], positions: Map<M, Int>) -> Rank? {
+  proved require @groups.has(key), @can_rank(spot, positions)
   claim (result is not none) == @has_spot(key, spot, staying.size)
 
   end = @groups[key].members.size
@@ -294,6 +313,7 @@ fn store_lineups<G: Key + Owned, M: Owned>(
   edit groups: Map<G, Group<M>>,
   take lineups: Map<G, List<M>>,
 ) {
+  proved require every key, _ in lineups { groups.has(key) }
   claim every key: G {
     if (old lineups).get(key) is some(members) {
       (old groups).get(key) is some(was)

@@ -1,5 +1,5 @@
 // This file is only here for its proofs, and the package's users can't import it.
-import ./roster { Limits, Roster, Transfer }
+import ./roster { Limits, Refusal, Removal, Roster, Spot, Transfer }
 
 type Board = Roster<Text, Text>
 
@@ -32,19 +32,50 @@ pub proof fn older_means_listed_earlier(board: Board, a: Text, b: Text) {
       and first < second)
 }
 
-// Generic code is only proved for the types that something calls it with, so this makes every kind
-// of change with keys that are Text.
-pub fn call_with_text_keys(group: Text, member: Text, batch: [Transfer<Text, Text>]) {
-  var board = Board.new()
-  board.add_group(group)
-  board.set_limits(group, Limits {})
-  board.add(member, group)
-  board.move(member, group)
-  board.swap(member, member)
-  board.transfer(batch)
-  board.move_all([member], group)
-  board.remove(member)
-  board.split(group, :last, "other")
-  board.merge("other", group)
-  board.remove_group(group)
+// No call panics or runs forever, on any roster and with any arguments.
+//
+// Generic code is only proved for the types that something calls it with, so this is also what has
+// every other claim proved for keys that are Text.
+pub fn make_any_call(edit board: Board, call: Call) {
+  claim never panics except [roster.take_serial]
+  claim terminates
+
+  match call {
+    :new => board = Board.new()
+    :count => _ = (board.member_count(), board.group_count(), board.groups())
+    :look_up_member(member) => _ = (board.owner(member), board.position(member))
+    :look_up_group(group) => _ = (board.members(group), board.limits(group))
+    :add_group(group, limits, members) => board.add_group(group, limits, members)
+    :set_limits(group, limits) => board.set_limits(group, limits)
+    :add(member, to, spot) => board.add(member, to, spot)
+    :remove(member) => board.remove(member)
+    :move(member, to, spot) => board.move(member, to, spot)
+    :swap(a, b) => board.swap(a, b)
+    :transfer(batch) => board.transfer(batch)
+    :move_all(members, to, spot) => board.move_all(members, to, spot)
+    :split(group, spot, into, limits) => board.split(group, spot, into, limits)
+    :merge(group, into, spot) => board.merge(group, into, spot)
+    :remove_group(group, removal) => board.remove_group(group, removal)
+    :allows(limits, size) => _ = limits.allows(size)
+    :show(refusal) => _ = "{refusal}"
+  }
 }
+
+pub type Call =
+  | new
+  | count
+  | look_up_member(Text)
+  | look_up_group(Text)
+  | add_group(Text, Limits, List<Text>)
+  | set_limits(Text, Limits)
+  | add(Text, Text, Spot<Text>)
+  | remove(Text)
+  | move(Text, Text, Spot<Text>)
+  | swap(Text, Text)
+  | transfer(List<Transfer<Text, Text>>)
+  | move_all(List<Text>, Text, Spot<Text>)
+  | split(Text, Spot<Text>, Text, Limits)
+  | merge(Text, Text, Spot<Text>)
+  | remove_group(Text, Removal<Text>)
+  | allows(Limits, Int)
+  | show(Refusal<Text, Text>)

@@ -6,6 +6,8 @@
 
 pub module
 
+must only panic explicitly
+
 part batches, order, refusals, proofs/counts, proofs/lineups, proofs/ranks, proofs/spots
 
 // The fewest and the most members that a group may hold. `Limits {}` allows any number.
@@ -155,8 +157,7 @@ pub fn Roster.add_group(edit self, group: G, limits: Limits = Limits {}, members
   check_size<G, M>(group, limits, members.size)
 
   set_owner(edit @owners, members, group)
-  @groups[group] = Group { serial: @next_serial, limits, members }
-  @next_serial += 1
+  @groups[group] = Group { serial: take_serial(edit @next_serial), limits, members }
 }
 
 // Changes a group's limits. Its present size has to be within the new ones.
@@ -356,8 +357,7 @@ pub fn Roster.split(edit self, group: G, spot: Spot<M>, into: G, limits: Limits 
 
   members = @groups[group].members.split_off(at)
   set_owner(edit @owners, members, into)
-  @groups[into] = Group { serial: @next_serial, limits, members }
-  @next_serial += 1
+  @groups[into] = Group { serial: take_serial(edit @next_serial), limits, members }
 }
 
 // Moves all of a group's members to a spot in another, and removes the group that they left.
@@ -445,17 +445,19 @@ fn Roster.locate(self, member: M) -> (G, Int) {
   claim if succeeds { @owner(member) == result.0 and @position(member) == result.1 }
 
   group = @owners.get(member) else fail Refusal<G, M>.no_such_member(member)
-  (group, @position(member) else panic("a member is in the group that its lookup names"))
+  (group, @position(member) else never)
 }
 
 // Checks that a group can take in `count` members at a spot, and returns the spot's index.
-fn Roster.find_room(self, key: G, count: Int, spot: Spot<M>) -> Int {
+fn Roster.find_room(self, key: G, count: Size, spot: Spot<M>) -> Int {
   at = find_spot(key, @group(key).members, spot)
   @check_growth(key, count)
   at
 }
 
 fn Roster.check_growth(self, key: G, growth: Int) {
+  proved require growth <= Size.largest()
+
   group = @group(key)
   check_size<G, M>(key, group.limits, group.members.size + growth)
 }
@@ -519,6 +521,13 @@ fn check_size<G: Copy + Owned, M: Owned>(group: G, limits: Limits, size: Int) {
   if size < limits.min { fail Refusal<G, M>.too_few(group, size, limits.min) }
 }
 
+// This has the package's only panic: the count overflows once a roster has made 2^63 groups.
+fn take_serial(edit next_serial: Int) -> Int {
+  serial = next_serial
+  next_serial += 1
+  serial
+}
+
 fn set_owner<G: Copy + Owned, M: Key + Copy + Owned>(
   edit owners: Map<M, G>,
   members: [M],
@@ -557,7 +566,9 @@ fn clear_owner<G: Owned, M: Key + Owned>(edit owners: Map<M, G>, members: [M]) {
 
 // Removes a group that's known to exist, and returns its members.
 fn take_group<G: Key + Owned, M: Owned>(edit groups: Map<G, Group<M>>, key: G) -> List<M> {
-  group = groups.swap_remove(key) else panic("the group was just looked up")
+  proved require groups.has(key)
+
+  group = groups.swap_remove(key) else never
   group.members
 }
 

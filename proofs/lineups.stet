@@ -7,6 +7,15 @@ spec fn Roster.are_positions(self, positions: Map<M, Int>) -> Bool {
   every member, at in positions { @position(member) == at }
 }
 
+// Whether the position is known of any member that a spot is beside.
+spec fn Roster.can_rank(self, spot: Spot<M>, positions: Map<M, Int>) -> Bool {
+  if spot is :before(anchor) | :after(anchor) {
+    positions.has(anchor) or not @owners.has(anchor)
+  } else {
+    true
+  }
+}
+
 spec fn Roster.is_plan_for(self, plan: Plan<G, M>, batch: [Transfer<G, M>]) -> Bool {
   is_index_of(plan.transfers, batch)
     and @are_arrivals(plan.arrivals, plan.transfers)

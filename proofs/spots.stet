@@ -75,15 +75,58 @@ proof fn is_at_named_spot<G: Key + Copy + Owned, M: Key + Copy + Owned>(
       }
     }
   } by {
-    unfold before.belongs_ahead(batch, mover, other)
-    unfold before.belongs_ahead(batch, other, mover)
     if transfer.spot is :before(beside) | :after(beside) {
-      unfold before.belongs_ahead(batch, beside, other)
-      unfold before.belongs_ahead(batch, other, beside)
+      if not moves(batch, beside) {
+        goes_with_its_anchor(before, transfer.to, batch, mover, beside, other)
+      }
+    } else {
+      unfold before.belongs_ahead(batch, mover, other)
+      unfold before.belongs_ahead(batch, other, mover)
     }
   }
 
   unfold after.is_at_its_spot(transfer, batch, before)
+}
+
+// A member that goes beside one that stays has the same members on its far side.
+proof fn goes_with_its_anchor<G: Key + Copy + Owned, M: Key + Copy + Owned>(
+  roster: Roster<G, M>,
+  key: G,
+  batch: [Transfer<G, M>],
+  mover: M,
+  anchor: M,
+  other: M,
+) {
+  require roster.owner(anchor) == key, spot_of(batch, anchor) is none
+  require roster.has_place_in(key, batch, other), spot_of(batch, other) != spot_of(batch, mover)
+  claim if spot_of(batch, mover) is some(:before(named)) and named == anchor {
+    roster.belongs_ahead(batch, other, mover) == roster.belongs_ahead(batch, other, anchor)
+  } by {
+    unfold roster.belongs_ahead(batch, other, mover)
+    unfold roster.belongs_ahead(batch, other, anchor)
+  }
+
+  claim if spot_of(batch, mover) is some(:after(named)) and named == anchor {
+    roster.belongs_ahead(batch, mover, other) == roster.belongs_ahead(batch, anchor, other)
+  } by {
+    unfold roster.belongs_ahead(batch, mover, other)
+    unfold roster.belongs_ahead(batch, anchor, other)
+  }
+
+  one_is_ahead(roster, anchor, other)
+  if spot_of(batch, other) is some(:before(beside) | :after(beside)) {
+    one_is_ahead(roster, anchor, beside)
+  }
+}
+
+proof fn one_is_ahead<G: Key + Copy + Owned, M: Key + Copy + Owned>(
+  roster: Roster<G, M>,
+  a: M,
+  b: M,
+) {
+  claim if roster.owner(a) is some(key) and roster.owner(b) == key {
+    Int(roster.is_ahead(a, b)) + Int(a == b) + Int(roster.is_ahead(b, a)) == 1
+  }
 }
 
 proof fn is_at_numbered_spot<G: Key + Copy + Owned, M: Key + Copy + Owned>(
