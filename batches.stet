@@ -144,6 +144,7 @@ fn Roster.line_up_all(self, batch: [Transfer<G, M>], plan: Plan<G, M>) -> Map<G,
         or @has_spot(transfer.to, transfer.spot, @staying(transfer.to, batch))
     }
 
+    // Each lineup is put in order by itself, since a spot only concerns its own group.
     invariant every _, done in lineups { @is_in_order(batch, done) }
 
     lineup = @line_up(key, arrivals, plan.transfers, positions, proof_only(batch))

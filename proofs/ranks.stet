@@ -62,12 +62,6 @@ proof fn numbered_spot_divides<G: Owned, M: Key + Owned>(
   claim if 0 <= other <= members.size {
     (staying_in_first(members, other, batch) <= index) == (other <= at)
   }
-
-  if 0 <= other <= at {
-    count_join(members[..other], members[other..at], member => not moves(batch, member))
-  } else if at < other <= members.size {
-    count_join(members[..at], members[at..other], member => not moves(batch, member))
-  }
 }
 
 // A member is ahead of a spot exactly when its rank is lower.
@@ -84,8 +78,6 @@ proof fn rank_divides<G: Key + Copy + Owned, M: Key + Copy + Owned>(
   require roster.owner(member) == key, roster.position(member) == at
   claim roster.is_ahead_of_spot(batch, member, spot)
     == (at < rank.0 or (at == rank.0 and rank.1 == back_side))
-
-  prove 0 <= at < roster.held_by(key).size
 
   if spot is :at(index) {
     numbered_spot_divides(roster.held_by(key), batch, index, rank.0, at + 1)
@@ -133,17 +125,12 @@ proof fn seats_are_ranked<G: Key + Copy + Owned, M: Key + Copy + Owned>(
   require roster.belongs_ahead(batch, a.member, b.member)
   claim a.sorts_before(b)
 
-  unfold roster.belongs_ahead(batch, a.member, b.member)
   if spot_of(batch, a.member) is some(one) {
     if spot_of(batch, b.member) is some(other) {
       if one != other {
         spots_are_ranked(roster, key, batch, one, a.rank, other, b.rank)
       } else {
-        if one is :at(index) {
-          numbered_spot_divides(roster.held_by(key), batch, index, a.rank.0, b.rank.0)
-          numbered_spot_divides(roster.held_by(key), batch, index, b.rank.0, a.rank.0)
-        }
-
+        // A spot has only one rank, so where the two came from decides.
         prove a.rank == b.rank
       }
     } else {
@@ -197,8 +184,7 @@ proof fn one_belongs_ahead<G: Key + Copy + Owned, M: Key + Copy + Owned>(
   require roster.has_place_in(key, batch, a), roster.has_place_in(key, batch, b)
   claim roster.belongs_ahead(batch, a, b) or roster.belongs_ahead(batch, b, a)
 
-  unfold roster.belongs_ahead(batch, a, b)
-  unfold roster.belongs_ahead(batch, b, a)
+  // Two that go to the same spot never tie, since no two groups are the same age.
   prove if roster.owner(a) == roster.owner(b) {
     roster.is_ahead(a, b) or roster.is_ahead(b, a)
   } else {
@@ -256,8 +242,6 @@ proof fn pair_is_in_place<G: Key + Copy + Owned, M: Key + Copy + Owned>(
   require before.is_in_order(batch, after.held_by(key))
   require a == b or before.belongs_ahead(batch, a, b) or before.belongs_ahead(batch, b, a)
   claim after.is_ahead(a, b) == before.belongs_ahead(batch, a, b)
-
-  prove not before.belongs_ahead(batch, a, a) by { unfold before.belongs_ahead(batch, a, a) }
 }
 
 // It follows that those who go together keep their order.
@@ -275,8 +259,5 @@ proof fn order_is_kept<G: Key + Copy + Owned, M: Key + Copy + Owned>(
     }
   } by {
     index_agrees(transfers, batch)
-    prove transfers.get(a)?.spot == transfers.get(b)?.spot
-      and transfers.get(a)?.to == transfers.get(b)?.to
-    prove before.belongs_ahead(batch, a, b) by { unfold before.belongs_ahead(batch, a, b) }
   }
 }

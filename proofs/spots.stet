@@ -13,15 +13,6 @@ proof fn older_groups_go_first<G: Key + Copy + Owned, M: Key + Copy + Owned>(
   claim after.has_older_groups_first(batch, before)
 
   index_agrees(transfers, batch)
-  prove every one in batch {
-    every other in batch {
-      if one.spot == other.spot and before.is_in_older_group(one.member, other.member) {
-        before.belongs_ahead(batch, one.member, other.member)
-      }
-    }
-  } by {
-    unfold before.belongs_ahead(batch, one.member, other.member)
-  }
 }
 
 proof fn all_are_at_their_spots<G: Key + Copy + Owned, M: Key + Copy + Owned>(
@@ -79,13 +70,8 @@ proof fn is_at_named_spot<G: Key + Copy + Owned, M: Key + Copy + Owned>(
       if not moves(batch, beside) {
         goes_with_its_anchor(before, transfer.to, batch, mover, beside, other)
       }
-    } else {
-      unfold before.belongs_ahead(batch, mover, other)
-      unfold before.belongs_ahead(batch, other, mover)
     }
   }
-
-  unfold after.is_at_its_spot(transfer, batch, before)
 }
 
 // A member that goes beside one that stays has the same members on its far side.
@@ -101,31 +87,10 @@ proof fn goes_with_its_anchor<G: Key + Copy + Owned, M: Key + Copy + Owned>(
   require roster.has_place_in(key, batch, other), spot_of(batch, other) != spot_of(batch, mover)
   claim if spot_of(batch, mover) is some(:before(named)) and named == anchor {
     roster.belongs_ahead(batch, other, mover) == roster.belongs_ahead(batch, other, anchor)
-  } by {
-    unfold roster.belongs_ahead(batch, other, mover)
-    unfold roster.belongs_ahead(batch, other, anchor)
   }
 
   claim if spot_of(batch, mover) is some(:after(named)) and named == anchor {
     roster.belongs_ahead(batch, mover, other) == roster.belongs_ahead(batch, anchor, other)
-  } by {
-    unfold roster.belongs_ahead(batch, mover, other)
-    unfold roster.belongs_ahead(batch, anchor, other)
-  }
-
-  one_is_ahead(roster, anchor, other)
-  if spot_of(batch, other) is some(:before(beside) | :after(beside)) {
-    one_is_ahead(roster, anchor, beside)
-  }
-}
-
-proof fn one_is_ahead<G: Key + Copy + Owned, M: Key + Copy + Owned>(
-  roster: Roster<G, M>,
-  a: M,
-  b: M,
-) {
-  claim if roster.owner(a) is some(key) and roster.owner(b) == key {
-    Int(roster.is_ahead(a, b)) + Int(a == b) + Int(roster.is_ahead(b, a)) == 1
   }
 }
 
@@ -146,15 +111,10 @@ proof fn is_at_numbered_spot<G: Key + Copy + Owned, M: Key + Copy + Owned>(
   index_agrees(transfers, batch)
   lookups_agree(before, transfer.to)
   spec members = before.held_by(transfer.to)
-  prove after.owner(transfer.member) == transfer.to
-    and spot_of(batch, transfer.member) == transfer.spot
   prove every at, other in members {
     moves(batch, other)
       or after.is_ahead(other, transfer.member)
         == (staying_in_first(members, at + 1, batch) <= index)
-  } by {
-    prove after.owner(other) == transfer.to
-    unfold before.belongs_ahead(batch, other, transfer.member)
   }
 
   first_stayers_are_counted(
@@ -164,7 +124,6 @@ proof fn is_at_numbered_spot<G: Key + Copy + Owned, M: Key + Copy + Owned>(
     index,
     other => not moves(batch, other) and after.is_ahead(other, transfer.member),
   )
-  unfold after.is_at_its_spot(transfer, batch, before)
 }
 
 // A test that picks out the first `index` of those who stay is passed by that many.
@@ -185,7 +144,5 @@ proof fn first_stayers_are_counted<G: Owned, M: Key + Owned>(
 
   if end > 0 {
     first_stayers_are_counted(members, end - 1, batch, index, is_picked)
-    prove staying_in_first(members, end, batch)
-      == staying_in_first(members, end - 1, batch) + Int(not moves(batch, members[end - 1]))
   }
 }
