@@ -11,6 +11,12 @@ pub proof fn each_member_has_one_place(board: Board, member: Text, group: Text) 
   }
 }
 
+pub proof fn the_lookups_agree_on_which_keys_exist(board: Board, member: Text, group: Text) {
+  claim (board.position(member) is none) == (board.owner(member) is none)
+  claim (board.limits(group) is none) == (board.members(group) is none)
+  claim board.groups().has(group) == (board.members(group) is not none)
+}
+
 pub proof fn each_group_is_within_its_limits(board: Board, group: Text) {
   claim if board.members(group) is some(members) {
     board.limits(group) is some(limits)
