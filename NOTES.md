@@ -15,6 +15,11 @@ SPEC.md leaves these open. Each says what the package does today.
 4. A batch is judged by how the groups end, so full groups can trade members.
 5. Members that move together keep their relative order, and so do those that stay.
 6. No member is lost. One only leaves when it's removed, or is handed back as its group is removed.
+7. A refusal is true of the call and the roster, since callers show it to their users.
+8. A member lands at the spot that it asked for. Of those that go to the same spot, the ones from an older group go first.
+9. `groups()` lists each group once, oldest first, and the two counts match what the groups hold.
+10. Only `set_limits` changes a group's limits.
+11. No call panics, whatever it's given, until a roster has made about 2^63 groups.
 
 ## Other rules that a user would notice
 - A group's minimum doesn't stop the whole group from being merged or removed.
@@ -25,3 +30,4 @@ SPEC.md leaves these open. Each says what the package does today.
 - An empty batch is accepted, and so is `move_all` of no members, whatever group it names.
 - If a batch names several spots in the same gap, their members land in this order: `:first` or `:after` the member ahead, then `:at`, then `:before` the member behind or `:last`. A member that leaves still separates the spots on its two sides, and `:at` comes behind those.
 - If a change has several faults, its refusal names just one.
+- The size in a batch's refusal is the one that the group would have at the end of the whole batch.

@@ -65,12 +65,23 @@ The transfers in a batch happen at once, and their order in the list doesn't mat
 ## What's proved
 - Every member appears exactly once, in the group that `owner` names, at the index that `position` gives.
 - Every group is always within its limits.
+- `groups()` lists each group once. A new group goes last, and no change reorders the others. `group_count()` is the size of that list, and `member_count()` is the total of what those groups hold.
 - A change that's refused changes nothing.
-- A batch is accepted exactly when its members, groups and spots exist, no member moves twice, and every group would end within its limits. Each member that it moves is then in the group that it was sent to, and no other changes group.
-- In a batch, members that go from one group to the same spot keep their relative order, and so do those that stay.
+- A refusal is true of the call and the roster. A key or a spot that it calls missing, taken or repeated is one that the call gave, and really is so. A size that it gives is the one that the group would have had, and breaks the limit that it quotes.
+- A batch, by `transfer` or `move_all`, is accepted exactly when its members, groups and spots exist, no member moves twice, and every group would end within its limits. Each member that it moves is then in the group that it was sent to, and no other changes group. The groups and their limits stay as they were.
+- A batch puts each member at the spot that it asked for. Members that go to the same spot keep their relative order, with those from an older group first, and those that stay keep theirs. The order of every two members of a group is proved, even where several spots share a gap.
 - Each of the other changes is accepted exactly when it should be, puts members at just the places described above, and leaves the other groups alone.
 - Nobody leaves the roster except the member that's given to `remove`, and those that `remove_group` returns.
+- Every call ends, and none panics, with the one exception below.
 
-The proofs are checked for keys that are Text, and cover the calls that don't panic.
+### Where the proofs stop
+- They're checked for keys that are Text. The code is the same for other keys, and the tests use Ints, a variant and a record too.
+- A roster counts the groups that it has ever made, and would panic if that count overflowed, at about 2^63. This is the one unproved guard that `stet add` reports.
+- They don't cover running out of memory, and they assume that Stet's own library does what it claims.
+- If a change has several faults, they don't say which one its refusal names.
 
-These are only tested, by examples and by comparing the package with a plain model: the exact place where a batch puts each member, the order of `groups()`, the two counts, and that no call panics. Which `Refusal` a call fails with is only tested by examples.
+### What's only tested
+- The words in which a refusal prints.
+- Speed. Tests on 200,000 members would run out of time if a batch, or removing many groups, took quadratic time. The rest of what's said under Speed isn't checked by the tests.
+
+The tests also compare random changes, and their refusals, with a plain model that shares no logic with the package or its claims.
