@@ -1,6 +1,7 @@
 // These would run out of time if a batch searched a group for each member, or if removing a group
-// visited all the others.
+// visited all the others, and out of memory if a group kept room for all that it ever held.
 import roster { Limits, Roster, Transfer }
+import tasks
 
 const size = 200_000
 
@@ -25,4 +26,18 @@ test "a large group can be scattered over many, and gathered again" {
 
   for n in 0..size { files.remove_group(n, :send_to(-1)) }
   expect files.groups() == [-1] and files.members(-1) == numbers()
+}
+
+// Returns how many groups there are at the end.
+fn cut_into_batches(count: Int, batch_size: Int) -> Int {
+  var files = Roster<Int, Int>.new()
+  files.add_group(0, members: List.filled_by(count, n => n))
+  for n in 1..count / batch_size { files.split(n - 1, :at(batch_size), into: n) }
+  files.group_count()
+}
+
+test "cutting a group into many batches takes little more memory than the group did" {
+  limits = tasks.Limits { memory: 4 << 20 }
+  expect tasks.isolated(limits: limits, () => cut_into_batches(10_000, 10_000)) == 1
+  expect tasks.isolated(limits: limits, () => cut_into_batches(10_000, 20)) == 500
 }
