@@ -1,3 +1,6 @@
+import random
+import sim
+
 type Board = Roster<Text, Text>
 
 test "a member and its group can each be found from the other" {
@@ -296,4 +299,34 @@ test "a refusal says what's wrong" {
   expect message(:listed_twice("a")) == "a is listed twice"
   expect message(:too_many("todo", 3, 2)) == "todo would hold 3, and its maximum is 2"
   expect message(:too_few("todo", 1, 2)) == "todo would hold 1, and its minimum is 2"
+}
+
+// Makes a change that can move or remove any share of a group, by any of the calls that do so.
+fn churn(edit rng: random.Rng, edit files: Roster<Int, Int>, new_key: Int) {
+  from = rng.choice(files.groups()) else panic("a group is always left")
+  to = rng.choice(files.groups()) else panic("a group is always left")
+  var some_members = copy (files.members(from) else panic("a listed group exists"))
+  count = rng.below(some_members.size + 1)
+  rng.shuffle(edit some_members)
+  some_members.truncate(count)
+  match rng.below(7) {
+    0 => for member in some_members { files.remove(member) }
+    1 => for member in some_members { files.move(member, to) }
+    2 => files.move_all(some_members, to)
+    3 => for n in 0..200 { files.add(new_key * 200 + n, to) }
+    4 if from != to => files.merge(from, into: to)
+    else => files.split(from, :at(count), into: new_key)
+  }
+}
+
+test "no group keeps room for many more members than it holds" (seed: u32) {
+  var rng = random.new(seed), files = Roster<Int, Int>.new()
+  files.add_group(0, members: List.filled_by(200, n => n))
+  for new_key in 1..=1 + rng.below(20) { churn(edit rng, edit files, new_key) }
+
+  // A list doesn't tell its capacity, but only allocates when it's asked for room that it lacks.
+  for _, edit group in files.groups {
+    too_much = 4 * group.members.size + 16
+    expect sim.bytes_allocated(() => group.members.reserve(too_much)) > 0
+  }
 }
