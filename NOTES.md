@@ -20,6 +20,7 @@ SPEC.md leaves these open. Each says what the package does today.
 9. `groups()` lists each group once, oldest first, and the two counts match what the groups hold.
 10. Only `set_limits` changes a group's limits.
 11. No call panics, whatever it's given, until a roster has made about 2^63 groups.
+12. A group's memory is in proportion to what it holds now, however large it once was.
 
 ## Other rules that a user would notice
 - A group's minimum doesn't stop the whole group from being merged or removed.

@@ -62,6 +62,8 @@ The transfers in a batch happen at once, and their order in the list doesn't mat
 ## Speed
 `owner`, `members`, `limits` and adding at `:last` take constant time (amortized for adding). `groups` sorts the keys. The other calls take time in proportion to the groups that they touch, and a batch also sorts those. So to move many members of a large group, use one batch. With Text keys, one that moves a million members takes about a second.
 
+A group frees memory as it shrinks. The lookup tables keep room for the most members and groups that the roster has had at once.
+
 ## What's proved
 - Every member appears exactly once, in the group that `owner` names, at the index that `position` gives.
 - Every group is always within its limits.
@@ -82,6 +84,7 @@ The transfers in a batch happen at once, and their order in the list doesn't mat
 
 ### What's only tested
 - The words in which a refusal prints.
+- That a group frees memory as it shrinks.
 - Speed. Tests on 200,000 members would run out of time if a batch, or removing many groups, took quadratic time. The rest of what's said under Speed isn't checked by the tests.
 
 The tests also compare random changes, and their refusals, with a plain model that shares no logic with the package or its claims.

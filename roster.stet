@@ -58,7 +58,8 @@ Refusal<G: Shown + Owned, M: Shown + Owned> is Shown {
 }
 
 // `serial` says when the group was made, since a Map loses its order when an entry is removed.
-type Group<M: Owned> { serial: Int, limits: Limits, members: List<M> }
+// `peak` is the largest size that it has shrunk from since it last freed its spare room.
+type Group<M: Owned> { serial: Int, limits: Limits, members: List<M>, peak: Size = 0 }
 
 pub type Roster<G: Key + Copy + Owned, M: Key + Copy + Owned> {
   groups: Map<G, Group<M>>,
@@ -229,7 +230,7 @@ pub fn Roster.remove(edit self, member: M) -> ignorable G fails Refusal<G, M> {
   (group, at) = @locate(member)
   @check_growth(group, -1)
 
-  @groups[group].members.remove(at)
+  @groups[group].remove(at)
   @owners.swap_remove(member)
   group
 }
@@ -278,7 +279,7 @@ pub fn Roster.move(edit self, member: M, to: G, spot: Spot<M> = :last) fails Ref
     index
   }
 
-  @groups[from].members.remove(position)
+  @groups[from].remove(position)
   @groups[to].members.insert(at, member)
   @owners[member] = to
 }
@@ -355,7 +356,7 @@ pub fn Roster.split(edit self, group: G, spot: Spot<M>, into: G, limits: Limits 
   @check_growth(group, -count)
   check_size<G, M>(into, limits, count)
 
-  members = @groups[group].members.split_off(at)
+  members = @groups[group].split_off(at)
   set_owner(edit @owners, members, into)
   @groups[into] = Group { serial: take_serial(edit @next_serial), limits, members }
 }
@@ -477,6 +478,33 @@ fn Roster.check_new(self, members: [M]) {
 
     if @owners.has(member) { fail Refusal<G, M>.member_exists(member) }
     if not seen.add(member) { fail Refusal<G, M>.listed_twice(member) }
+  }
+}
+
+fn Group.remove(edit self, at: Int) {
+  proved require 0 <= at < @members.size
+
+  size = @members.size
+  _ = @members.remove(at)
+  @free_spare_room(shrunk_from: size)
+}
+
+fn Group.split_off(edit self, at: Int) -> List<M> {
+  proved require 0 <= at <= @members.size
+
+  size = @members.size
+  behind = @members.split_off(at)
+  @free_spare_room(shrunk_from: size)
+  behind
+}
+
+// A list keeps its room as it shrinks. Freeing that means moving the members, so this waits until
+// half of them have left.
+fn Group.free_spare_room(edit self, shrunk_from: Size) {
+  @peak = max(@peak, shrunk_from)
+  if @members.size <= @peak / 2 {
+    @members.shrink_to_fit()
+    @peak = @members.size
   }
 }
 
