@@ -73,6 +73,7 @@ A group frees memory as it shrinks. The lookup tables keep room for the most mem
 - A batch, by `transfer` or `move_all`, is accepted exactly when its members, groups and spots exist, no member moves twice, and every group would end within its limits. Each member that it moves is then in the group that it was sent to, and no other changes group. The groups and their limits stay as they were.
 - A batch puts each member at the spot that it asked for. Members that go to the same spot keep their relative order, with those from an older group first, and those that stay keep theirs. The order of every two members of a group is proved, even where several spots share a gap.
 - Each of the other changes is accepted exactly when it should be, puts members at just the places described above, and leaves the other groups alone.
+- If you leave an argument out, a spot is `:last`, a new group has no limits, `add_group` makes an empty one, and `remove_group` refuses one that has members.
 - Nobody leaves the roster except the member that's given to `remove`, and those that `remove_group` returns.
 - Every call ends, and none panics, with the one exception below.
 

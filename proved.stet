@@ -38,6 +38,60 @@ pub proof fn older_means_listed_earlier(board: Board, a: Text, b: Text) {
       and first < second)
 }
 
+// A method's own claims hold for any arguments, so they say nothing of its defaults. These do.
+
+pub fn add_goes_last(edit board: Board, member: Text, to: Text) {
+  claim if succeeds { board.members(to) == (old board).held_by(to) + [member] }
+
+  board.add(member, to)
+}
+
+pub fn move_goes_last(edit board: Board, member: Text, to: Text) {
+  claim if succeeds { board.held_by(to).last() == member }
+
+  board.move(member, to)
+}
+
+pub fn move_all_goes_last(edit board: Board, members: [Text], to: Text) {
+  spec batch = members.map(member => Transfer<Text, Text> { member, to, spot: :last })
+
+  claim if succeeds { board.is_ordered_by(batch, old board) }
+
+  board.move_all(members, to)
+}
+
+pub proof fn a_transfer_goes_last(member: Text, to: Text) {
+  claim (Transfer<Text, Text> { member, to }).spot is :last
+}
+
+pub fn merge_goes_last(edit board: Board, group: Text, into: Text) {
+  claim if succeeds {
+    board.members(into) == (old board).held_by(into) + (old board).held_by(group)
+  }
+
+  board.merge(group, into)
+}
+
+pub fn a_new_group_is_empty_and_has_no_limits(edit board: Board, group: Text) {
+  claim if succeeds {
+    board.held_by(group).size == 0 and board.limits(group) == Limits { min: 0, max: none }
+  }
+
+  board.add_group(group)
+}
+
+pub fn a_split_sets_no_limits(edit board: Board, group: Text, spot: Spot<Text>, into: Text) {
+  claim if succeeds { board.limits(into) == Limits { min: 0, max: none } }
+
+  board.split(group, spot, into)
+}
+
+pub fn only_an_empty_group_is_removed(edit board: Board, group: Text) {
+  claim succeeds == ((old board).members(group) is some(members) and members.size == 0)
+
+  board.remove_group(group)
+}
+
 // No call panics or runs forever, on any roster and with any arguments.
 //
 // Generic code is only proved for the types that something calls it with, so this is also what has
