@@ -86,6 +86,6 @@ A group frees memory as it shrinks. The lookup tables keep room for the most mem
 ### What's only tested
 - The words in which a refusal prints.
 - That a group frees memory as it shrinks.
-- Speed. Tests on 200,000 members would run out of time if a batch, or removing many groups, took quadratic time. The rest of what's said under Speed isn't checked by the tests.
+- Speed. Tests on 200,000 members would run out of time if a batch took quadratic time, if a constant-time call visited its group, or if a change visited groups that it doesn't touch. A script moves a million members, and checks where they end but not how long that takes.
 
 The tests also compare random changes, and their refusals, with a plain model that shares no logic with the package or its claims.

@@ -1,5 +1,5 @@
-// These would run out of time if a batch searched a group for each member, or if removing a group
-// visited all the others, and out of memory if a group kept room for all that it ever held.
+// These would run out of time if a call visited members or groups that it has no need to, and out
+// of memory if a group kept room for all that it ever held.
 import roster { Limits, Roster, Transfer }
 import tasks
 
@@ -26,6 +26,32 @@ test "a large group can be scattered over many, and gathered again" {
 
   for n in 0..size { files.remove_group(n, :send_to(-1)) }
   expect files.groups() == [-1] and files.members(-1) == numbers()
+}
+
+test "adding at the end, and looking up an owner, members or limits, don't visit the group" {
+  var files = Roster<Int, Int>.new()
+  files.add_group(0, Limits { max: size })
+  for n in 0..size {
+    files.add(n, to: 0)
+    expect files.owner(n) == 0 and files.limits(0) == Limits { max: size }
+    expect files.members(0) is some(members) and members.size == n + 1
+  }
+}
+
+test "changing a small group doesn't visit a large one" {
+  var files = Roster<Int, Int>.new()
+  files.add_group(0, members: numbers())
+  for _ in 0..size {
+    files.add_group(1, members: [-1, -2])
+    files.split(1, :at(1), into: 2)
+    files.swap(-1, -2)
+    files.move(-1, to: 1)
+    files.move_all([-1, -2], to: 2)
+    files.merge(2, into: 1)
+    files.set_limits(1, Limits { max: 2 })
+    files.remove(-1)
+    expect files.position(-2) == 0 and files.remove_group(1, :hand_back) == [-2]
+  }
 }
 
 // Returns how many groups there are at the end.

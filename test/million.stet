@@ -1,0 +1,23 @@
+// The largest case that README.md speaks of: a million members with Text keys, moved in one batch
+// and then cut into a thousand groups.
+import roster { Limits, Roster }
+
+const size = 1_000_000
+const batch_size = 1_000
+
+fn main() {
+  names = List.filled_by(size, n => "file {n}")
+  var files = Roster<Text, Text>.new()
+  files.add_group("inbox", members: names)
+  files.add_group("queue", Limits { max: size })
+  files.move_all(names.reversed(), to: "queue")
+  if files.members("queue") != names { panic("the batch didn't keep their order") }
+
+  for n in reverse 0..size / batch_size {
+    files.split("queue", :at(n * batch_size), into: "batch {n}")
+  }
+
+  for at, name in names {
+    if files.owner(name) != "batch {at / batch_size}" { panic("{name} is in the wrong group") }
+  }
+}
