@@ -7,6 +7,10 @@ SPEC.md leaves these open. Each says what the package does today.
 - **Who counts as moving together?** All the members that one change sends to the same spot of the same group, even in separate transfers of a batch. The order in which the caller lists them is ignored.
 - **What does a swap exchange?** Two members. A batch can exchange the contents of two groups.
 - **Does a member carry a value?** No. Groups and members are just keys, and callers keep what those stand for.
+- **Should `move_all` of no members check its group and spot?** Today it's an empty batch, so it's accepted, and a mistyped group goes unnoticed until there's someone to move. It could be refused, as a missing fallback is.
+- **Should programs under `must not panic` be able to make groups?** Today they can't, since the count of groups ever made could overflow. A new kind of refusal for that would allow it, but every caller that matches on refusals would have to handle it.
+- **Which fault should a refusal name, if there are several?** Today it's the first one found, so the same batch in another order can get another refusal. The kinds of fault could be given a fixed order.
+- **Are refusals worded for a program's own users?** Mostly, but a spot prints as it's written in code, as in `todo has no spot before("a")`. It could be put in words.
 
 ## Rules that must always hold
 1. Every member appears exactly once, in the group that its own lookup names.
@@ -28,7 +32,6 @@ SPEC.md leaves these open. Each says what the package does today.
 - A split may leave either half empty, if its limits allow that.
 - A group that's made by a split, or made again under an old key, counts as the newest.
 - Swapping a member with itself, or moving it beside itself, is accepted and changes nothing.
-- An empty batch is accepted, and so is `move_all` of no members, whatever group it names.
+- An empty batch is accepted.
 - If a batch names several spots in the same gap, their members land in this order: `:first` or `:after` the member ahead, then `:at`, then `:before` the member behind or `:last`. A member that leaves still separates the spots on its two sides, and `:at` comes behind those.
-- If a change has several faults, its refusal names just one.
 - The size in a batch's refusal is the one that the group would have at the end of the whole batch.

@@ -55,12 +55,12 @@ A lookup of an unknown key returns none. `members` and `owner` return borrows, s
 ## Spots and order
 A spot is `:first`, `:last`, `:before(member)`, `:after(member)` or `:at(n)`. It's `:last` if you leave it out. `:at(n)` is behind n of the members that aren't moving, so a single member ends up at index n. A spot that the group doesn't have is refused.
 
-The transfers in a batch happen at once, and their order in the list doesn't matter.
+The transfers in a batch happen at once, and their order in the list doesn't change where anyone ends up.
 - Members that go to the same spot keep the order that they had. If they come from several groups, those from an older group go first.
 - A spot beside a member that's moving means the place that it leaves.
 
 ## Speed
-`owner`, `members`, `limits` and adding at `:last` take constant time (amortized for adding). `groups` sorts the keys. The other calls take time in proportion to the groups that they touch, and a batch also sorts those. So to move many members of a large group, use one batch. With Text keys, one that moves a million members takes about a second.
+`owner`, `members`, `limits` and adding at `:last` take constant time (amortized for adding). `groups` sorts the keys. The other calls take time in proportion to the groups that they touch, and a batch also sorts those. So to move many members of a large group, use one batch. With Text keys, one that moves a million members takes about a second. To cut a large group into many, work back from its end, since each split moves everyone behind the spot.
 
 A group frees memory as it shrinks. The lookup tables keep room for the most members and groups that the roster has had at once.
 
@@ -70,7 +70,7 @@ A group frees memory as it shrinks. The lookup tables keep room for the most mem
 - `groups()` lists each group once. A new group goes last, and no change reorders the others. `group_count()` is the size of that list, and `member_count()` is the total of what those groups hold.
 - A change that's refused changes nothing.
 - A refusal is true of the call and the roster. A key or a spot that it calls missing, taken or repeated is one that the call gave, and really is so. A size that it gives is the one that the group would have had, and breaks the limit that it quotes.
-- A batch, by `transfer` or `move_all`, is accepted exactly when its members, groups and spots exist, no member moves twice, and every group would end within its limits. Each member that it moves is then in the group that it was sent to, and no other changes group. The groups and their limits stay as they were.
+- A batch, by `transfer` or `move_all`, is accepted exactly when its members, groups and spots exist, no member moves twice, and every group would end within its limits. Each member that it moves is then in the group that it was sent to, and no other changes group. The groups and their limits stay as they were. `move_all` of no members is always accepted, even if its group or spot doesn't exist.
 - A batch puts each member at the spot that it asked for. Members that go to the same spot keep their relative order, with those from an older group first, and those that stay keep theirs. The order of every two members of a group is proved, even where several spots share a gap.
 - Each of the other changes is accepted exactly when it should be, puts members at just the places described above, and leaves the other groups alone.
 - If you leave an argument out, a spot is `:last`, a new group has no limits, `add_group` makes an empty one, and `remove_group` refuses one that has members.
@@ -79,9 +79,9 @@ A group frees memory as it shrinks. The lookup tables keep room for the most mem
 
 ### Where the proofs stop
 - They're checked for keys that are Text. The code is the same for other keys, and the tests use Ints, a variant and a record too.
-- A roster counts the groups that it has ever made, and would panic if that count overflowed, at about 2^63. This is the one unproved guard that `stet add` reports.
+- A roster counts the groups that it has ever made, and would panic if that count overflowed, at about 2^63. This is the one unproved guard that `stet add` reports. Because of it, a program under `must not panic` can't call `add_group` or `split`.
 - They don't cover running out of memory, and they assume that Stet's own library does what it claims.
-- If a change has several faults, they don't say which one its refusal names.
+- If a change has several faults, they don't say which one its refusal names. In a batch, that can depend on the order of the list.
 
 ### What's only tested
 - The words in which a refusal prints.
