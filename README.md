@@ -36,7 +36,7 @@ A key can be anything that a Map's can, if it owns its data and can be copied. d
 | `groups()` | The groups' keys, oldest first |
 | `member_count()`, `group_count()` | How many there are |
 
-A lookup of an unknown key returns none. `members` and `owner` return borrows, so `copy` one if you need it during or after a change. A change that can't be made fails with a `Refusal`, whose case says why, as in `:too_many(group, size, max)`.
+A lookup of an unknown key returns none. `members` and `owner` return borrows, so `copy` one if you need it during or after a change. A change that can't be made fails with a `Refusal`, whose case says why, as in `:too_many(group, size, max)`. A refusal prints in words that you can show to your users, such as `todo has no spot at index 7`. If a change has several faults, its refusal may name any one of them.
 
 | Change | What it does |
 |-|-|

@@ -50,7 +50,11 @@ Refusal<G: Shown + Owned, M: Shown + Owned> is Shown {
       :no_such_member(member) => "{member} isn't a member"
       :member_exists(member) => "{member} is already a member"
       :listed_twice(member) => "{member} is listed twice"
-      :no_such_spot(group, spot) => "{group} has no spot {spot}"
+      :no_such_spot(group, :first) => "{group} has no first spot"
+      :no_such_spot(group, :last) => "{group} has no last spot"
+      :no_such_spot(group, :at(index)) => "{group} has no spot at index {index}"
+      :no_such_spot(group, :before(anchor)) => "{group} has no spot before {anchor}"
+      :no_such_spot(group, :after(anchor)) => "{group} has no spot after {anchor}"
       :too_many(group, size, max) => "{group} would hold {size}, and its maximum is {max}"
       :too_few(group, size, min) => "{group} would hold {size}, and its minimum is {min}"
     }
