@@ -45,7 +45,7 @@ A lookup of an unknown key returns none. `members` and `owner` return borrows, s
 | `add(member, to, spot)` | Places a new member. |
 | `remove(member)` | Removes a member, and returns its group's key. |
 | `move(member, to, spot)` | Moves a member to another group, or within its own. |
-| `move_all(members, to, spot)` | Moves several to one spot, as a batch. |
+| `move_all(members, to, spot)` | Moves several to one spot, as a batch. The group and the spot have to exist even if there's nobody to move. |
 | `transfer(batch)` | Makes all of a list of moves at once, or none of them. |
 | `swap(a, b)` | Has two members trade places. |
 | `split(group, spot, into, limits)` | Sends the members behind the spot to a new group. |
@@ -70,7 +70,8 @@ A group frees memory as it shrinks. The lookup tables keep room for the most mem
 - `groups()` lists each group once. A new group goes last, and no change reorders the others. `group_count()` is the size of that list, and `member_count()` is the total of what those groups hold.
 - A change that's refused changes nothing.
 - A refusal is true of the call and the roster. A key or a spot that it calls missing, taken or repeated is one that the call gave, and really is so. A size that it gives is the one that the group would have had, and breaks the limit that it quotes.
-- A batch, by `transfer` or `move_all`, is accepted exactly when its members, groups and spots exist, no member moves twice, and every group would end within its limits. Each member that it moves is then in the group that it was sent to, and no other changes group. The groups and their limits stay as they were. `move_all` of no members is always accepted, even if its group or spot doesn't exist.
+- A batch, by `transfer` or `move_all`, is accepted exactly when its members, groups and spots exist, no member moves twice, and every group would end within its limits. Each member that it moves is then in the group that it was sent to, and no other changes group. The groups and their limits stay as they were. An empty `transfer` names no group, and is always accepted.
+- `move_all` is never accepted with a group or a spot that doesn't exist, however few members it's given. With no members, it's accepted exactly when both exist, even if the group is full, and changes nothing. If the group is missing, its refusal is `no_such_group`, whatever the spot is.
 - A batch puts each member at the spot that it asked for. Members that go to the same spot keep their relative order, with those from an older group first, and those that stay keep theirs. The order of every two members of a group is proved, even where several spots share a gap.
 - Each of the other changes is accepted exactly when it should be, puts members at just the places described above, and leaves the other groups alone.
 - If you leave an argument out, a spot is `:last`, a new group has no limits, `add_group` makes an empty one, and `remove_group` refuses one that has members.

@@ -49,13 +49,26 @@ pub fn Roster.transfer(edit self, batch: [Transfer<G, M>]) fails Refusal<G, M> {
 }
 
 // Moves several members to one spot, as a batch. They keep the order that they had, whatever order
-// they're listed in.
+// they're listed in. The group and the spot have to exist even if there's nobody to move.
 pub fn Roster.move_all(edit self, members: [M], to: G, spot: Spot<M> = :last) fails Refusal<G, M> {
   spec batch = members.map(member => Transfer { member, to, spot })
 
-  claim succeeds == (old self).can_transfer(batch)
-  claim if fails { identical(self, old self) }
-  claim if fails refusal { @is_bad_batch(refusal, batch) }
+  claim succeeds
+    == if members.is_empty() {
+      (old self).members(to) is some(held) and (old self).has_spot(to, spot, held.size)
+    } else {
+      (old self).can_transfer(batch)
+    }
+
+  claim if fails or members.is_empty() { identical(self, old self) }
+  claim if fails refusal {
+    if members.is_empty() {
+      @is_missing_group(refusal, to) or @is_missing_spot(refusal, to, spot, 0)
+    } else {
+      @is_bad_batch(refusal, batch)
+    }
+  }
+
   claim if succeeds {
     every member in members { @owner(member) == to }
   }
@@ -77,6 +90,12 @@ pub fn Roster.move_all(edit self, members: [M], to: G, spot: Spot<M> = :last) fa
   }
 
   claim @has_limits_of(old self)
+
+  // An empty batch names no group or spot, so `transfer` can't check these.
+  if members.is_empty() {
+    _ = find_spot(to, @group(to).members, spot)
+    return
+  }
 
   @transfer(members.map(member => Transfer { member, to, spot }))
 }

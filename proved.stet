@@ -38,6 +38,25 @@ pub proof fn older_means_listed_earlier(board: Board, a: Text, b: Text) {
       and first < second)
 }
 
+// A mistyped or deleted group, or a spot that isn't in it, never goes unnoticed.
+pub fn move_all_needs_a_real_place(edit board: Board, members: [Text], to: Text, spot: Spot<Text>) {
+  claim if succeeds {
+    (old board).members(to) is some(held) and match spot {
+      :first | :last => true
+      :at(index) => 0 <= index <= held.size
+      :before(anchor) | :after(anchor) => held.has(anchor)
+    }
+  }
+
+  board.move_all(members, to, spot)
+}
+
+pub fn an_empty_transfer_is_accepted(edit board: Board) {
+  claim succeeds
+
+  board.transfer([])
+}
+
 // A method's own claims hold for any arguments, so they say nothing of its defaults. These do.
 
 pub fn add_goes_last(edit board: Board, member: Text, to: Text) {

@@ -343,6 +343,38 @@ test "a spot is put in words when the keys are Ints" {
   expect files.members(8) is none
 }
 
+test "moving nobody to a missing group is refused, whatever the spot is" {
+  var board = todo_and_done()
+  expect board.move_all([], "dnoe") fails :no_such_group("dnoe")
+  expect words_of(() => board.move_all([], "dnoe")) == "there's no group dnoe"
+  spot: Spot<Text> = each(:first, :at(0), :at(-1), :before("q"), :after("a"))
+  expect board.move_all([], "dnoe", spot) fails :no_such_group("dnoe")
+  expect picture_of(board) == "todo:abc done:d"
+}
+
+test "moving nobody to a missing spot is refused" {
+  var board = todo_and_done()
+  spot: Spot<Text> = each(:before("a"), :after("q"), :at(2), :at(-1), :at(Int.max_value()))
+  expect board.move_all([], "done", spot) fails :no_such_spot("done", spot)
+  expect words_of(() => board.move_all([], "done", :before("a"))) == "done has no spot before a"
+  expect words_of(() => board.move_all([], "done", :at(2))) == "done has no spot at index 2"
+  expect words_of(() => board.move_all([], "done", :at(-1))) == "done has no spot at index -1"
+  expect picture_of(board) == "todo:abc done:d"
+}
+
+test "moving nobody to a spot that exists changes nothing, even in a full group" {
+  var board = todo_and_done()
+  board.move_all([], "done")
+  board.move_all([], "done", each(:first, :at(0), :at(1), :before("d"), :after("d")))
+  expect picture_of(board) == "todo:abc done:d"
+}
+
+test "with no groups, an empty transfer is accepted but moving nobody is refused" {
+  var board = Board.new()
+  board.transfer([])
+  expect board.move_all([], "todo") fails :no_such_group("todo")
+}
+
 // Makes a change that can move or remove any share of a group, by any of the calls that do so.
 fn churn(edit rng: random.Rng, edit files: Roster<Int, Int>, new_key: Int) {
   from = rng.choice(files.groups()) else panic("a group is always left")

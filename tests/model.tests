@@ -124,6 +124,7 @@ fn Model.after(self, step: Step) -> Model? {
     :remove(member) => next.columns[try @find_holder(member)].members.retain(each => each != member)
     :move(member, to, spot) => next = try @transferred([Arrival { member, to, spot }])
     :transfer(batch) => next = try @transferred(batch)
+    :move_all([], to, spot) => _ = try @cut(to, spot)
     :move_all(members, to, spot) =>
       next = try @transferred(members.map(member => Arrival { member, to, spot }))
     :split(key, spot, into, limits) => {
@@ -223,6 +224,7 @@ fn Model.faults(self, step: Step) -> List<Fault> {
     :move(member, to, spot) => @batch_faults([Arrival { member, to, spot }])
     :swap(a, b) => @unknown_members([a, b])
     :transfer(batch) => @batch_faults(batch)
+    :move_all([], to, spot) => @group_faults(to, spots: [spot])
     :move_all(members, to, spot) =>
       @batch_faults(members.map(member => Arrival { member, to, spot }))
     :split(key, spot, into, limits) => if @cut(key, spot) is some((_, behind)) {
