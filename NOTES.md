@@ -33,4 +33,4 @@ None.
 - The size in a batch's refusal is the one that the group would have at the end of the whole batch.
 - Where a change has several faults, its refusal may name any one that's true.
 - A refusal gives a spot in words: `todo has no spot before q`, `after q` or `at index 7`, and `todo has no first spot` or `last spot`. The member prints as it does in the other refusals, with no quotes added.
-- There's no refusal for the count of groups, and the package needn't serve programs under `must not panic`.
+- There's no refusal for the count of groups ever made.

@@ -28,6 +28,8 @@ fn main() {
 
 A key can be anything that a Map's can, if it owns its data and can be copied. demo/main.stet is a longer example, a kanban board.
 
+A program that imports this package can use `must only panic explicitly`, but not `must not panic`. The stricter line covers the package's code too, and there `stet prove` rejects every change except `swap` and `set_limits`, for unproved guards inside the package.
+
 ## Calls
 | Lookup | What it returns |
 |-|-|
@@ -80,12 +82,13 @@ A group frees memory as it shrinks. The lookup tables keep room for the most mem
 
 ### Where the proofs stop
 - They're checked for keys that are Text. The code is the same for other keys, and the tests use Ints, a variant and a record too.
-- A roster counts the groups that it has ever made, and would panic if that count overflowed, at about 2^63. This is the one unproved guard that `stet add` reports. Because of it, a program under `must not panic` can't call `add_group` or `split`.
+- A roster counts the groups that it has ever made, and would panic if that count overflowed, at about 2^63. This is the one unproved guard that `stet add` reports.
 - They don't cover running out of memory, and they assume that Stet's own library does what it claims.
 - If a change has several faults, they don't say which one its refusal names. In a batch, that can depend on the order of the list.
 
 ### What's only tested
 - The words in which a refusal prints.
+- Which `must` line an importing program can use. That was tried by hand, for each call, with Text keys.
 - That a group frees memory as it shrinks.
 - Speed. Tests on 200,000 members would run out of time if a batch took quadratic time, if a constant-time call visited its group, or if a change visited groups that it doesn't touch. A script moves a million members, and checks where they end but not how long that takes.
 
