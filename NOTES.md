@@ -21,16 +21,12 @@ None.
 ## Other rules that a user would notice
 - Limits include a minimum. A group is within them from the moment it's made, so one with a minimum has to start with members.
 - A member carries no value. Groups and members are just keys, and callers keep what those stand for.
-- All the members that one change sends to the same spot of the same group move together, even in separate transfers of a batch. The order in which the caller lists them is ignored.
 - A group's minimum doesn't stop the whole group from being merged or removed.
 - A group can't be merged into itself, or be its own fallback. A fallback has to exist even if there's nobody to send to it.
 - A split may leave either half empty, if its limits allow that.
 - A group that's made by a split, or made again under an old key, counts as the newest.
 - Swapping a member with itself, or moving it beside itself, is accepted and changes nothing.
-- An empty `transfer` names no group, and is always accepted.
-- `move_all` of no members is refused with `no_such_group` if its group doesn't exist, whatever the spot is, and with `no_such_spot` if the group lacks the spot. Nobody is moving, so `:at(n)` exists for n from 0 to the group's size. Otherwise it's accepted and changes nothing, even if the group is full.
 - If a batch names several spots in the same gap, their members land in this order: `:first` or `:after` the member ahead, then `:at`, then `:before` the member behind or `:last`. A member that leaves still separates the spots on its two sides, and `:at` comes behind those.
 - The size in a batch's refusal is the one that the group would have at the end of the whole batch.
-- Where a change has several faults, its refusal may name any one that's true.
 - A refusal gives a spot in words: `todo has no spot before q`, `after q` or `at index 7`, and `todo has no first spot` or `last spot`. The member prints as it does in the other refusals, with no quotes added.
 - There's no refusal for the count of groups ever made.

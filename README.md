@@ -55,7 +55,7 @@ A lookup of an unknown key returns none. `members` and `owner` return borrows, s
 | `remove_group(group, removal)` | Removes a group. If it has members, `:refuse` (the default) fails, `:hand_back` removes and returns them, and `:send_to(fallback)` puts them at the end of that group. |
 
 ## Spots and order
-A spot is `:first`, `:last`, `:before(member)`, `:after(member)` or `:at(n)`. It's `:last` if you leave it out. `:at(n)` is behind n of the members that aren't moving, so a single member ends up at index n. A spot that the group doesn't have is refused.
+A spot is `:first`, `:last`, `:before(member)`, `:after(member)` or `:at(n)`. It's `:last` if you leave it out. `:at(n)` is behind n of the members that aren't moving, so a single member ends up at index n. A spot that the group doesn't have is refused with `no_such_spot`. If nobody is moving, `:at(n)` exists for n from 0 to the group's size.
 
 The transfers in a batch happen at once, and their order in the list doesn't change where anyone ends up.
 - Members that go to the same spot keep the order that they had. If they come from several groups, those from an older group go first.
