@@ -13,6 +13,9 @@ fn main() {
   files.move_all(names.reversed(), to: "queue")
   if files.members("queue") != names { panic("the batch didn't keep their order") }
 
+  // The group is full, and this spot takes the longest search.
+  files.move_all([], to: "queue", spot: :after(names[size - 1]))
+
   for n in reverse 0..size / batch_size {
     files.split("queue", :at(n * batch_size), into: "batch {n}")
   }
