@@ -1,5 +1,5 @@
 // This file is only here for its proofs, and the package's users can't import it.
-import ./roster { Limits, Refusal, Removal, Roster, Spot, Transfer }
+import ./roster { Limits, Refusal, Removal, RevisionRefusal, Roster, Spot, Step, Transfer }
 
 type Board = Roster<Text, Text>
 
@@ -135,8 +135,10 @@ pub fn make_any_call(edit board: Board, call: Call) {
     :split(group, spot, into, limits) => board.split(group, spot, into, limits)
     :merge(group, into, spot) => board.merge(group, into, spot)
     :remove_group(group, removal) => board.remove_group(group, removal)
+    :try_revision(steps) => board.try_revision(steps)
     :allows(limits, size) => _ = limits.allows(size)
     :show(refusal) => _ = "{refusal}"
+    :show_revision(refusal) => _ = "{refusal}"
   }
 }
 
@@ -156,5 +158,7 @@ pub type Call =
   | split(Text, Spot<Text>, Text, Limits)
   | merge(Text, Text, Spot<Text>)
   | remove_group(Text, Removal<Text>)
+  | try_revision(List<Step<Text, Text>>)
   | allows(Limits, Int)
   | show(Refusal<Text, Text>)
+  | show_revision(RevisionRefusal<Text, Text>)

@@ -1,0 +1,174 @@
+// Revisions, which make several changes as one. A revision makes its steps on a draft, which has
+// copies of just the groups that they touch, and then checks those against their limits.
+
+part of roster
+
+// A change, as part of a revision. Each case has the arguments of the method with its name.
+pub type Step<G: Owned, M: Owned> =
+  | add_group(group: G, limits: Limits, members: List<M>)
+  | set_limits(group: G, limits: Limits)
+  | add(member: M, to: G, spot: Spot<M>)
+  | remove(member: M)
+  | move(member: M, to: G, spot: Spot<M>)
+  | move_all(members: List<M>, to: G, spot: Spot<M>)
+  | transfer(batch: List<Transfer<G, M>>)
+  | swap(a: M, b: M)
+  | split(group: G, spot: Spot<M>, into: G, limits: Limits)
+  | merge(group: G, into: G, spot: Spot<M>)
+  | remove_group(group: G, removal: Removal<G>)
+
+// Why a revision wasn't made.
+pub type RevisionRefusal<G: Owned, M: Owned> =
+  // The first step that can't be made, counting from 1.
+  | bad_step(number: Int, refusal: Refusal<G, M>)
+  // A `:too_many` or a `:too_few` for each group that would end outside its limits, oldest first.
+  | bad_sizes(refusals: List<Refusal<G, M>>)
+
+RevisionRefusal<G: Shown + Owned, M: Shown + Owned> is Shown {
+  fn text(self) -> Text {
+    match self {
+      :bad_step(number, refusal) => "step {number}: {refusal}"
+      :bad_sizes(refusals) => refusals.map(refusal => "{refusal}").join("; ")
+    }
+  }
+}
+
+// Fails if the revision would be refused.
+pub fn Roster.try_revision(self, steps: [Step<G, M>]) fails RevisionRefusal<G, M> {
+  _ = @draft(steps)
+}
+
+// A revision so far. `roster` has just the groups that it has touched, with their limits lifted, so
+// that the ordinary changes can make its steps. `limits` has their real limits. It keeps the key of
+// a group that's removed, so that the original isn't copied again.
+type Draft<G: Key + Copy + Owned, M: Key + Copy + Owned> {
+  roster: Roster<G, M>,
+  limits: Map<G, Limits>,
+}
+
+// Returns the draft of a revision, if that's accepted.
+fn Roster.draft(self, steps: [Step<G, M>]) -> Draft<G, M> {
+  var draft = Draft<G, M> {
+    roster: Roster { groups: Map(), owners: Map(), next_serial: @next_serial },
+    limits: Map(),
+  }
+
+  for at, step in steps {
+    draft.take_step(self, step) catch refusal {
+      fail RevisionRefusal<G, M>.bad_step(at + 1, refusal)
+    }
+  }
+
+  refusals = draft.bad_sizes()
+  if not refusals.is_empty() { fail RevisionRefusal<G, M>.bad_sizes(refusals) }
+  draft
+}
+
+// Here and below, `start` is the roster that's being revised.
+fn Draft.take_step(edit self, start: Roster<G, M>, step: Step<G, M>) {
+  @prepare(start, step)
+  @roster.make_without_limits(step)
+  if step is :add_group(group, limits, _)
+      | :set_limits(group, limits)
+      | :split(_, _, group, limits) {
+    @limits[group] = limits
+  }
+}
+
+// Copies in the groups that a step touches, and checks that no other has one of its new keys. A
+// spot's member needs nothing, since it only counts if it's in the spot's own group.
+fn Draft.prepare(edit self, start: Roster<G, M>, step: Step<G, M>) {
+  match step {
+    :add_group(group, _, members) => {
+      @check_new_group(start, group)
+      for member in members { @check_new_member(start, member) }
+    }
+    :add(member, to, _) => {
+      @check_new_member(start, member)
+      @touch(start, to)
+    }
+    :remove(member) => @touch_owner(start, member)
+    :move(member, to, _) => {
+      @touch_owner(start, member)
+      @touch(start, to)
+    }
+    :move_all(members, to, _) => {
+      for member in members { @touch_owner(start, member) }
+      @touch(start, to)
+    }
+    :transfer(batch) => for transfer in batch {
+      @touch_owner(start, transfer.member)
+      @touch(start, transfer.to)
+    }
+    :swap(a, b) => {
+      @touch_owner(start, a)
+      @touch_owner(start, b)
+    }
+    :split(group, _, into, _) => {
+      @check_new_group(start, into)
+      @touch(start, group)
+    }
+    :merge(group, into, _) | :remove_group(group, :send_to(into)) => {
+      @touch(start, group)
+      @touch(start, into)
+    }
+    :set_limits(group, _) | :remove_group(group, _) => @touch(start, group)
+  }
+}
+
+fn Draft.check_new_group(self, start: Roster<G, M>, key: G) {
+  if start.groups.has(key) and not @limits.has(key) { fail Refusal<G, M>.group_exists(key) }
+}
+
+fn Draft.check_new_member(self, start: Roster<G, M>, member: M) {
+  if start.owners.get(member) is some(key) and not @limits.has(key) {
+    fail Refusal<G, M>.member_exists(member)
+  }
+}
+
+// A member that has changed groups was in one that's been touched, so its old owner is enough.
+fn Draft.touch_owner(edit self, start: Roster<G, M>, member: M) {
+  if start.owners.get(member) is some(key) { @touch(start, key) }
+}
+
+fn Draft.touch(edit self, start: Roster<G, M>, key: G) {
+  if @limits.has(key) { return }
+  group = start.groups.get(key) else return
+  @roster.add_copy(key, group)
+  @limits[key] = group.limits
+}
+
+// Adds a copy of another roster's group, with the same age and no limits.
+fn Roster.add_copy(edit self, key: G, group: Group<M>) {
+  set_owner(edit @owners, group.members, key)
+  @groups[key] = Group { serial: group.serial, limits: Limits {}, members: group.members }
+}
+
+// Makes a step in a roster whose groups have no limits, and gives them none.
+fn Roster.make_without_limits(edit self, step: Step<G, M>) {
+  match step {
+    :add_group(group, _, members) => @add_group(group, Limits {}, members)
+    :set_limits(group, _) => @set_limits(group, Limits {})
+    :add(member, to, spot) => @add(member, to, spot)
+    :remove(member) => @remove(member)
+    :move(member, to, spot) => @move(member, to, spot)
+    :move_all(members, to, spot) => @move_all(members, to, spot)
+    :transfer(batch) => @transfer(batch)
+    :swap(a, b) => @swap(a, b)
+    :split(group, spot, into, _) => @split(group, spot, into, Limits {})
+    :merge(group, into, spot) => @merge(group, into, spot)
+    :remove_group(group, removal) => @remove_group(group, removal)
+  }
+}
+
+// Returns a refusal for each group that's outside its limits, oldest first.
+fn Draft.bad_sizes(self) -> List<Refusal<G, M>> {
+  var refusals = List<Refusal<G, M>>()
+  for key in @roster.groups() {
+    check_size<G, M>(key, @limits[key], @roster.groups[key].members.size) catch refusal {
+      refusals.push(refusal)
+    }
+  }
+
+  refusals
+}
