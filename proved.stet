@@ -135,7 +135,7 @@ pub fn make_any_call(edit board: Board, call: Call) {
     :split(group, spot, into, limits) => board.split(group, spot, into, limits)
     :merge(group, into, spot) => board.merge(group, into, spot)
     :remove_group(group, removal) => board.remove_group(group, removal)
-    :try_revision(steps) => board.try_revision(steps)
+    :try_revision(steps) => _ = board.try_revision(steps)
     :allows(limits, size) => _ = limits.allows(size)
     :show(refusal) => _ = "{refusal}"
     :show_revision(refusal) => _ = "{refusal}"

@@ -17,6 +17,9 @@ pub type Step<G: Owned, M: Owned> =
   | merge(group: G, into: G, spot: Spot<M>)
   | remove_group(group: G, removal: Removal<G>)
 
+// An entry in a revision's report. A newcomer has no `from`, and a member that left has no `to`.
+pub data OwnerChange<G: Owned, M: Owned> { member: M, from: G?, to: G? }
+
 // Why a revision wasn't made.
 pub type RevisionRefusal<G: Owned, M: Owned> =
   // The first step that can't be made, counting from 1.
@@ -33,9 +36,10 @@ RevisionRefusal<G: Shown + Owned, M: Shown + Owned> is Shown {
   }
 }
 
-// Fails if the revision would be refused.
-pub fn Roster.try_revision(self, steps: [Step<G, M>]) fails RevisionRefusal<G, M> {
-  _ = @draft(steps)
+// Returns the report of a revision, or fails with its refusal, without making it.
+pub fn Roster.try_revision(self, steps: [Step<G, M>]) -> List<OwnerChange<G, M>>
+    fails RevisionRefusal<G, M> {
+  @draft(steps).report(self)
 }
 
 // A revision so far. `roster` has just the groups that it has touched, with their limits lifted, so
@@ -171,4 +175,31 @@ fn Draft.bad_sizes(self) -> List<Refusal<G, M>> {
   }
 
   refusals
+}
+
+// Lists the members who were there at the start and have another owner now, and then the newcomers.
+fn Draft.report(self, start: Roster<G, M>) -> List<OwnerChange<G, M>> {
+  touched = @limits.keys().filter(key => start.groups.has(key))
+  leavers = start.members_where(touched, (key, member) => @roster.owners.get(member) != key)
+  newcomers =
+    @roster.members_where(@roster.groups.keys(), (_, member) => not start.owners.has(member))
+  (leavers + newcomers).map(member => OwnerChange<G, M> {
+    member,
+    from: start.owners.get(member),
+    to: @roster.owners.get(member),
+  })
+}
+
+// Returns those of these groups' members that pass a test, in order, with older groups first.
+fn Roster.members_where(self, keys: [G], is_wanted: pure fn(G, M) -> Bool) -> List<M> {
+  proved require every key in keys { @groups.has(key) }
+
+  var wanted = List<M>()
+  for key in keys.sorted_by(each => @groups[each].serial) {
+    for member in @groups[key].members {
+      if is_wanted(key, member) { wanted.push(member) }
+    }
+  }
+
+  wanted
 }

@@ -1,5 +1,5 @@
 // Examples of revisions, which use only what an importing program can.
-import roster { Limits, RevisionRefusal, Roster, Step, Transfer }
+import roster { Limits, OwnerChange, RevisionRefusal, Roster, Step, Transfer }
 
 type Teams = Roster<Text, Text>
 type Steps = List<Step<Text, Text>>
@@ -18,7 +18,9 @@ fn words_of<E: Shown>(call: fn() fails E) -> Text? {
 }
 
 // Returns the words in which the three teams refuse a revision, or none if they accept it.
-fn refusal_of(steps: Steps) -> Text? { words_of(() => three_teams().try_revision(steps)) }
+fn refusal_of(steps: Steps) -> Text? {
+  words_of(() => { _ = three_teams().try_revision(steps) })
+}
 
 test "the first step that can't be made is refused, as the earlier ones left the roster" {
   steps: Steps = [
@@ -79,4 +81,39 @@ test "what an earlier step removed is gone" {
 test "a step that moves nobody still needs its group and its spot" {
   expect refusal_of([:transfer([]), :move_all([], "x", :last)]) == "step 2: there's no group x"
   expect refusal_of([:move_all([], "red", :after("dan"))]) == "step 1: red has no spot after dan"
+}
+
+fn in_words(report: [OwnerChange<Text, Text>]) -> Text {
+  report.map(each => "{each.member} ({each.from else "none"}, {each.to else "none"})").join(", ")
+}
+
+fn report_of(steps: Steps) -> Text { in_words(three_teams().try_revision(steps)) }
+
+test "a report has the old members in their old order, and then newcomers in their new one" {
+  expect report_of([
+    :add_group("green", Limits {}, ["xia"]),
+    :add("yan", "bench", :last),
+    :add("zed", "bench", :first),
+    :move("fay", "green", :last),
+    :move("eve", "green", :first),
+    :swap("dan", "cat"),
+  ])
+    == "cat (red, blue), dan (blue, red), eve (blue, green), fay (bench, green), "
+      + "zed (none, bench), yan (none, bench), xia (none, green)"
+}
+
+test "a report leaves out whoever ends with the group that they started with" {
+  expect report_of([:swap("ann", "cat"), :move("dan", "blue", :last)]) == ""
+  expect report_of([:remove("ann"), :add("ann", "bench", :last), :move("ann", "red", :last)]) == ""
+  expect report_of([:add("zed", "red", :last), :remove("zed")]) == ""
+  expect report_of([:merge("blue", "red", :last), :split("red", :at(3), "blue", Limits {})]) == ""
+}
+
+test "a member that's removed and added elsewhere is no newcomer" {
+  expect report_of([
+    :add("zed", "blue", :last),
+    :remove("fay"),
+    :add("fay", "red", :last),
+    :remove("ann"),
+  ]) == "ann (red, none), fay (bench, red), zed (none, blue)"
 }
