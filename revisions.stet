@@ -1,5 +1,6 @@
 // Revisions, which make several changes as one. A revision makes its steps on a draft, which has
-// copies of just the groups that they touch, and then checks those against their limits.
+// copies of just the groups that they touch. It checks those against their limits, and only then
+// stores them.
 
 part of roster
 
@@ -36,7 +37,19 @@ RevisionRefusal<G: Shown + Owned, M: Shown + Owned> is Shown {
   }
 }
 
-// Returns the report of a revision, or fails with its refusal, without making it.
+// Makes all the steps in order, or none of them. Limits only apply to how the groups end.
+//
+// Returns each member whose group has changed. Those who were members at the start come first, in
+// the order that they had, and newcomers follow in the order that they end in.
+pub fn Roster.revise(edit self, steps: [Step<G, M>]) -> ignorable List<OwnerChange<G, M>>
+    fails RevisionRefusal<G, M> {
+  draft = @draft(steps)
+  report = draft.report(self)
+  @store_draft(draft, report)
+  report
+}
+
+// Gives the report or the refusal that `revise` would, without changing anything.
 pub fn Roster.try_revision(self, steps: [Step<G, M>]) -> List<OwnerChange<G, M>>
     fails RevisionRefusal<G, M> {
   @draft(steps).report(self)
@@ -202,4 +215,44 @@ fn Roster.members_where(self, keys: [G], is_wanted: pure fn(G, M) -> Bool) -> Li
   }
 
   wanted
+}
+
+// This is the only part of a revision that edits the roster, and it can't fail.
+fn Roster.store_draft(edit self, take draft: Draft<G, M>, report: [OwnerChange<G, M>]) {
+  Draft { roster, limits } = take draft
+  Roster { groups, next_serial, .. } = take roster
+  store_groups(edit @groups, groups, limits)
+  store_changes(edit @owners, report)
+  @next_serial = next_serial
+}
+
+fn store_groups<G: Key + Copy + Owned, M: Owned>(
+  edit groups: Map<G, Group<M>>,
+  take drafted: Map<G, Group<M>>,
+  limits: Map<G, Limits>,
+) {
+  proved require every key, _ in drafted { limits.has(key) }
+
+  for key, _ in limits { _ = groups.swap_remove(key) }
+  for key, edit group in drafted {
+    groups[key] = Group {
+      serial: group.serial,
+      limits: limits[key],
+      members: group.members.take(),
+      peak: group.peak,
+    }
+  }
+}
+
+fn store_changes<G: Copy + Owned, M: Key + Copy + Owned>(
+  edit owners: Map<M, G>,
+  report: [OwnerChange<G, M>],
+) {
+  for change in report {
+    if change.to is some(key) {
+      owners[change.member] = key
+    } else {
+      owners.swap_remove(change.member)
+    }
+  }
 }

@@ -79,15 +79,16 @@ pub type Roster<G: Key + Copy + Owned, M: Key + Copy + Owned> {
   claim every _, key in @owners { @groups.has(key) }
   // Every group is within its limits.
   claim every _, group in @groups { group.limits.allows(group.members.size) }
-  // Nobody is lost. The two calls that remove members each say exactly whom.
-  claim every pub method except [remove, remove_group] { @has_lost_only([], old self) }
+  // Nobody is lost. The calls that remove members each say exactly whom.
+  claim every pub method except [remove, remove_group, revise] { @has_lost_only([], old self) }
   // No two groups are the same age, and the next one will be the newest.
   claim every key, group in @groups {
     group.serial < @next_serial
       and every other_key, other in @groups { other_key == key or other.serial != group.serial }
   }
-  // Groups never change their order, and a new one goes last.
-  claim every pub method { @keeps_group_order_of(old self) }
+  // Groups never change their order, and a new one goes last. A revision can make a group again
+  // under an old key, so it says what becomes of their order itself.
+  claim every pub method except [revise] { @keeps_group_order_of(old self) }
 
 pub fn Roster.new() -> Roster<G, M> {
   claim result.member_count() == 0 and result.group_count() == 0

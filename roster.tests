@@ -383,12 +383,13 @@ fn churn(edit rng: random.Rng, edit files: Roster<Int, Int>, new_key: Int) {
   count = rng.below(some_members.size + 1)
   rng.shuffle(edit some_members)
   some_members.truncate(count)
-  match rng.below(7) {
+  match rng.below(8) {
     0 => for member in some_members { files.remove(member) }
     1 => for member in some_members { files.move(member, to) }
     2 => files.move_all(some_members, to)
     3 => for n in 0..200 { files.add(new_key * 200 + n, to) }
     4 if from != to => files.merge(from, into: to)
+    5 => files.revise(some_members.map(member => Step<Int, Int>.remove(member)))
     else => files.split(from, :at(count), into: new_key)
   }
 }

@@ -12,14 +12,39 @@ fn three_teams() -> Teams {
   teams
 }
 
-fn words_of<E: Shown>(call: fn() fails E) -> Text? {
-  call() catch refusal { return "{refusal}" }
+const at_first = "red: ann bob cat; blue: dan eve; bench: fay"
+
+// Lists the groups, and checks each member's lookups along the way.
+fn picture_of(teams: Teams) -> Text {
+  var parts = List<Text>(), count = 0
+  for group in teams.groups() {
+    members = teams.members(group) else panic("a listed group exists")
+    for member in members { expect teams.owner(member) == group }
+    parts.push("{group}: {members.join(" ")}")
+    count += members.size
+  }
+
+  expect teams.member_count() == count
+  parts.join("; ")
+}
+
+fn words_of<R, E: Shown>(call: fn() -> R fails E) -> Text? {
+  _ = call() catch refusal { return "{refusal}" }
   none
 }
 
-// Returns the words in which the three teams refuse a revision, or none if they accept it.
+// Returns the words in which the three teams refuse a revision, or none if they accept it. Trying
+// it has to give the same, and a refusal has to change nothing.
 fn refusal_of(steps: Steps) -> Text? {
-  words_of(() => { _ = three_teams().try_revision(steps) })
+  var teams = three_teams()
+  tried = words_of(() => teams.try_revision(steps))
+  expect words_of(() => teams.revise(steps)) == tried
+  if tried is not none {
+    expect picture_of(teams) == at_first
+    expect teams.groups().all(group => teams.limits(group) == three_teams().limits(group))
+  }
+
+  tried
 }
 
 test "the first step that can't be made is refused, as the earlier ones left the roster" {
@@ -87,7 +112,19 @@ fn in_words(report: [OwnerChange<Text, Text>]) -> Text {
   report.map(each => "{each.member} ({each.from else "none"}, {each.to else "none"})").join(", ")
 }
 
-fn report_of(steps: Steps) -> Text { in_words(three_teams().try_revision(steps)) }
+// Tries a revision and then makes it, and returns the report that both give.
+fn revised(edit teams: Teams, steps: Steps) -> Text {
+  before = picture_of(teams)
+  tried = teams.try_revision(steps)
+  expect picture_of(teams) == before
+  expect teams.revise(steps) == tried
+  in_words(tried)
+}
+
+fn report_of(steps: Steps) -> Text {
+  var teams = three_teams()
+  revised(edit teams, steps)
+}
 
 test "a report has the old members in their old order, and then newcomers in their new one" {
   expect report_of([
@@ -116,4 +153,68 @@ test "a member that's removed and added elsewhere is no newcomer" {
     :add("fay", "red", :last),
     :remove("ann"),
   ]) == "ann (red, none), fay (bench, red), zed (none, blue)"
+}
+
+test "a team of exactly three can replace a player with a newcomer" {
+  var teams = three_teams()
+  steps: Steps = [:add("zed", "red", :after("bob")), :remove("bob")]
+  expect in_words(teams.try_revision(steps)) == "bob (red, none), zed (none, red)"
+  expect teams.owner("zed") is none
+  expect revised(edit teams, steps) == "bob (red, none), zed (none, red)"
+  expect teams.revise([]) == []
+  expect picture_of(teams) == "red: ann zed cat; blue: dan eve; bench: fay"
+}
+
+test "a new team with a minimum can be picked from several old ones" {
+  var teams = three_teams()
+  pair = Limits { min: 2, max: 2 }
+  expect revised(edit teams, [
+    :add_group("green", pair, []),
+    :move_all(["fay", "cat"], "green", :last),
+    :set_limits("red", pair),
+    :swap("fay", "dan"),
+  ]) == "cat (red, green), dan (blue, green), fay (bench, blue)"
+  expect picture_of(teams) == "red: ann bob; blue: fay eve; bench: ; green: cat dan"
+  expect teams.limits("red") == pair and teams.limits("green") == pair
+  expect teams.limits("blue") == Limits { min: 1, max: 3 }
+}
+
+test "a group that's removed and made again is the newest, unless the revision is refused" {
+  var teams = three_teams()
+  steps: Steps = [
+    :remove_group("red", :hand_back),
+    :add_group("red", Limits { max: 2 }, ["yan", "cat"]),
+    :add("bob", "blue", :first),
+    :add("zed", "bench", :last),
+    :remove("zed"),
+  ]
+  expect revised(edit teams, steps) == "ann (red, none), bob (red, blue), yan (none, red)"
+  expect picture_of(teams) == "blue: bob dan eve; bench: fay; red: yan cat"
+  expect teams.limits("red") == Limits { max: 2 }
+  expect refusal_of(steps + [:remove("quin")]) == "step 6: quin isn't a member"
+}
+
+test "a group can be emptied below its minimum and then removed, but not the other way around" {
+  var teams = three_teams()
+  steps: Steps = [
+    :move("dan", "bench", :at(0)),
+    :move("eve", "bench", :at(1)),
+    :remove_group("blue", :refuse),
+  ]
+  expect revised(edit teams, steps) == "dan (blue, bench), eve (blue, bench)"
+  expect picture_of(teams) == "red: ann bob cat; bench: dan eve fay"
+  expect refusal_of([steps[0], steps[2], steps[1]]) == "step 2: blue still has members"
+}
+
+test "a merge, a split and a batch can be steps" {
+  var teams = three_teams()
+  expect revised(edit teams, [
+    :merge("blue", "red", :first),
+    :split("red", :at(3), "spare", Limits { min: 2, max: 2 }),
+    :transfer([
+      Transfer { member: "fay", to: "spare", spot: :before("bob") },
+      Transfer { member: "bob", to: "bench" },
+    ]),
+  ]) == "bob (red, bench), cat (red, spare), dan (blue, red), eve (blue, red), fay (bench, spare)"
+  expect picture_of(teams) == "red: dan eve ann; bench: bob; spare: fay cat"
 }
