@@ -1,20 +1,9 @@
 // Compares a Roster with a slow, plain model, through random changes. The model has no lookup
 // table. It makes each change on a copy, and keeps that only if the rules still hold.
 import random
-import roster { Limits, Refusal, Removal, Roster, Spot, Transfer }
+import roster { Limits, OwnerChange, Refusal, RevisionRefusal, Roster, Spot, Transfer }
 
-type Step =
-  | add_group(Int, Limits, List<Int>)
-  | set_limits(Int, Limits)
-  | add(Int, Int, Spot<Int>)
-  | remove(Int)
-  | move(Int, Int, Spot<Int>)
-  | swap(Int, Int)
-  | transfer(List<Arrival>)
-  | move_all(List<Int>, Int, Spot<Int>)
-  | split(Int, Spot<Int>, Int, Limits)
-  | merge(Int, Int, Spot<Int>)
-  | remove_group(Int, Removal<Int>)
+type Step = roster.Step<Int, Int>
 
 // Keys are few, so that steps often name the same ones.
 const group_keys = 5
@@ -31,10 +20,13 @@ fn Model.find_holder(self, member: Int) -> Int? {
 
 fn Model.everyone(self) -> List<Int> { @columns.flat_map(column => copy column.members) }
 
-fn Model.keeps_rules(self) -> Bool {
+fn Model.has_no_repeats(self) -> Bool {
   Set.of(@everyone()).size == @everyone().size
     and Set.of(@columns.map(column => column.key)).size == @columns.size
-    and @columns.all(column => column.members.size >= column.limits.min)
+}
+
+fn Model.keeps_limits(self) -> Bool {
+  @columns.all(column => column.members.size >= column.limits.min)
     and @columns.all(column => column.limits.max is not some(max) or column.members.size <= max)
 }
 
@@ -113,6 +105,11 @@ fn Model.merged(self, key: Int, into: Int, spot: Spot<Int>) -> Model? {
 
 // Returns none if the step is refused.
 fn Model.after(self, step: Step) -> Model? {
+  next = try @ignoring_limits(step)
+  if next.keeps_limits() { next } else { none }
+}
+
+fn Model.ignoring_limits(self, step: Step) -> Model? {
   var next = copy self
   match step {
     :add_group(key, limits, members) => next.columns.push(Column { key, limits, members })
@@ -147,7 +144,7 @@ fn Model.after(self, step: Step) -> Model? {
     }
   }
 
-  if next.keeps_rules() { next } else { none }
+  if next.has_no_repeats() { next } else { none }
 }
 
 type Fault = Refusal<Int, Int>
@@ -377,5 +374,81 @@ test "a batch agrees with the model for any two members and any two spots" {
       var real = copy start
       take_step(edit real, model, :transfer([one, other]))
     }
+  }
+}
+
+type Entry = OwnerChange<Int, Int>
+type Answer = report(List<Entry>) | refused(RevisionRefusal<Int, Int>)
+
+fn answer_of(call: fn() -> List<Entry> fails RevisionRefusal<Int, Int>) -> Answer {
+  :report(call() catch refusal { return :refused(refusal) })
+}
+
+fn Model.owner(self, member: Int) -> Int? { @columns[try @find_holder(member)].key }
+
+fn report_between(start: Model, end: Model) -> List<Entry> {
+  (start.everyone() + end.everyone().filter(member => start.owner(member) is none))
+    .map(member => Entry { member, from: start.owner(member), to: end.owner(member) })
+    .filter(entry => entry.from != entry.to)
+}
+
+// Expects the answer that the model gives to a revision, and returns the model as it is then.
+fn expect_answer(answer: Answer, start: Model, steps: [Step]) -> Model {
+  var model = copy start
+  for at, step in steps {
+    model = model.ignoring_limits(step) else {
+      expect answer is :refused(:bad_step(number, given))
+        and number == at + 1
+        and model.faults(step).has(given)
+        and given is not (:too_many(_, _, _) | :too_few(_, _, _))
+      return start
+    }
+  }
+
+  if model.keeps_limits() {
+    expect (steps, answer) == (steps, :report(report_between(start, model)))
+    return model
+  }
+
+  faults = model.columns
+    .map(column => size_faults(column.key, column.limits, column.members.size))
+    .filter(choices => not choices.is_empty())
+  :refused(:bad_sizes(given)) = answer else panic("{steps} should be refused for its sizes")
+  expect given.size == faults.size
+  for at, refusal in given { expect faults[at].has(refusal) }
+  start
+}
+
+// Most steps can be made, or a long revision would hardly ever get to its end. Half the time, the
+// last steps give each group that's outside its limits new ones that just fit.
+fn draw_revision(edit rng: random.Rng, start: Model) -> List<Step> {
+  var steps = List<Step>(), model = copy start
+  for _ in 0..rng.below(16) {
+    step = draw_step(edit rng, model)
+    next = model.ignoring_limits(step)
+    if next is not none or rng.below(12) == 0 { steps.push(step) }
+    model = next else model
+  }
+
+  if rng.below(2) == 0 { return steps }
+  for column in model.columns {
+    size = column.members.size
+    if not size_faults(column.key, column.limits, size).is_empty() {
+      steps.push(:set_limits(column.key, Limits { min: size, max: size }))
+    }
+  }
+
+  steps
+}
+
+test "a revision agrees with the model, whether it's tried or made" (seed: u32) {
+  var rng = random.new(seed), real = Roster<Int, Int>.new(), model = Model {}
+  for _ in 0..40 {
+    steps = draw_revision(edit rng, model)
+    tried = answer_of(() => real.try_revision(steps))
+    expect answer_of(() => real.revise(steps)) == tried
+    model = expect_answer(tried, model, steps)
+    expect_same(real, model)
+    model = take_step(edit real, model, draw_step(edit rng, model))
   }
 }
