@@ -1,6 +1,6 @@
 // These would run out of time if a call visited members or groups that it has no need to, and out
 // of memory if a group kept room for all that it ever held.
-import roster { Limits, Roster, Transfer }
+import roster { Limits, Roster, Step, Transfer }
 import tasks
 
 const size = 200_000
@@ -52,6 +52,29 @@ test "changing a small group doesn't visit a large one" {
     files.remove(-1)
     expect files.position(-2) == 0 and files.remove_group(1, :hand_back) == [-2]
   }
+}
+
+test "a revision doesn't visit a large group that it doesn't touch, even to find a key taken" {
+  var files = Roster<Int, Int>.new()
+  files.add_group(0, members: numbers())
+  files.add_group(1, members: [-1])
+  for _ in 0..size / 4 {
+    expect files.revise([:remove(-1), :add(-1, 1, :last)]) == []
+    expect files.revise([:add(7, 1, :last)]) fails :bad_step(1, :member_exists(7))
+    expect files.revise([:add_group(0, Limits {}, [])]) fails :bad_step(1, :group_exists(0))
+    expect files.revise([:move(-1, 1, :after(7))]) fails :bad_step(1, :no_such_spot(1, :after(7)))
+    expect files.revise([:set_limits(1, Limits { min: 2 })]) fails :bad_sizes([:too_few(1, 1, 2)])
+  }
+}
+
+test "a revision can make many groups, refuse them all, or gather them" {
+  var files = Roster<Int, Int>.new()
+  too_small = numbers().map(n => Step<Int, Int>.add_group(n, Limits { min: 2 }, [n]))
+  expect files.revise(too_small) fails :bad_sizes(refusals) and refusals.size == size
+
+  files.revise(numbers().map(n => Step<Int, Int>.add_group(n, Limits {}, [n])))
+  report = files.revise(numbers()[1..].map(n => Step<Int, Int>.merge(n, 0, :last)))
+  expect report.map(change => change.member) == numbers()[1..] and files.members(0) == numbers()
 }
 
 // Returns how many groups there are at the end.
