@@ -53,6 +53,7 @@ A lookup of an unknown key returns none. `members` and `owner` return borrows, s
 | `split(group, spot, into, limits)` | Sends the members behind the spot to a new group. |
 | `merge(group, into, spot)` | Moves all of a group's members, and removes the group. |
 | `remove_group(group, removal)` | Removes a group. If it has members, `:refuse` (the default) fails, `:hand_back` removes and returns them, and `:send_to(fallback)` puts them at the end of that group. |
+| `revise(steps)` | Makes a list of those changes as one, and reports whose group has changed. See Revisions. |
 
 ## Spots and order
 A spot is `:first`, `:last`, `:before(member)`, `:after(member)` or `:at(n)`. It's `:last` if you leave it out. `:at(n)` is behind n of the members that aren't moving, so a single member ends up at index n. A spot that the group doesn't have is refused with `no_such_spot`. If nobody is moving, `:at(n)` exists for n from 0 to the group's size.
@@ -61,8 +62,43 @@ The transfers in a batch happen at once, and their order in the list doesn't cha
 - Members that go to the same spot keep the order that they had. If they come from several groups, those from an older group go first.
 - A spot beside a member that's moving means the place that it leaves.
 
+## Revisions
+A revision makes several changes of any kind as one. It happens in full or not at all, and limits only apply to how the groups end.
+
+```stet
+import local/roster { Limits, Roster, Step }
+
+fn main() {
+  var teams = Roster<Text, Text>.new()
+  teams.add_group("red", Limits { min: 3, max: 3 }, ["ann", "bob", "cat"])
+
+  // This prints "red would hold 4, and its maximum is 3".
+  var steps: List<Step<Text, Text>> = [:add("zed", "red", :after("bob"))]
+  _ = teams.try_revision(steps) catch refusal { Console.print("{refusal}") }
+
+  // This prints "bob (red, none)" and "zed (none, red)".
+  steps.push(:remove("bob"))
+  for change in teams.revise(steps) {
+    Console.print("{change.member} ({change.from else "none"}, {change.to else "none"})")
+  }
+}
+```
+
+A `Step` has a case for each of the eleven other changes, with the same name and arguments. A case has no defaults, so write out `:last`, `Limits {}`, `[]` or `:refuse`. Steps happen in order, each on the roster as the earlier ones left it, and each does what that change does alone. No limit is checked until the last is done. Then every group that's left has to be within the limits that it has at the end.
+
+`revise` returns an `OwnerChange { member, from, to }` for each member whose group's key at the end differs from the one at the start. A newcomer has no `from`, and one who left has no `to`. Those who were members at the start come first, in the order that they had, and newcomers follow in the order that they end in. In both, older groups go first.
+
+`try_revision(steps)` gives the same report or refusal, and only reads the roster. Both fail with a `RevisionRefusal`.
+
+| Case | What it says | How it prints |
+|-|-|-|
+| `:bad_step(number, refusal)` | The first step that can't be made, counting from 1, and a `Refusal` that's true of the roster as the earlier steps left it | `step 2: there's no group x` |
+| `:bad_sizes(refusals)` | Every step can be made, but groups would end outside their limits. Each has one `:too_many` or `:too_few`, oldest first | Their usual words, joined by `; ` |
+
 ## Speed
 `owner`, `members`, `limits` and adding at `:last` take constant time (amortized for adding). `groups` sorts the keys. The other calls take time in proportion to the groups that they touch, and a batch also sorts those. So to move many members of a large group, use one batch. With Text keys, one that moves a million members takes about a second. To cut a large group into many, work back from its end, since each split moves everyone behind the spot.
+
+A revision, whether it's made, tried or refused, copies each group that it touches once, makes its steps on the copies, and sorts those groups for its answer. It spends no time on the others. Touching a group of a million Text keys takes about a quarter of a second, so put many changes to a large group in one revision.
 
 A group frees memory as it shrinks. The lookup tables keep room for the most members and groups that the roster has had at once.
 

@@ -1,5 +1,5 @@
 // A program that uses the package: a kanban board that allows two cards in progress.
-import roster { Limits, Roster, Transfer }
+import roster { Limits, Roster, Step, Transfer }
 
 type Board = Roster<Text, Text>
 
@@ -39,4 +39,18 @@ fn main() {
   shipped = board.remove_group("done", :hand_back)
   show(board, "Shipped {shipped.join(" and ")}")
   Console.print("export is in {board.owner("export") else "no column"}")
+
+  // A revision makes changes of any kind as one, and its limits only apply at the end.
+  var steps: List<Step<Text, Text>> = [
+    :add("outage", "doing", :first),
+    :add_group("review", Limits { min: 1 }, []),
+  ]
+  _ = board.try_revision(steps) catch refusal { Console.print("Not yet: {refusal}") }
+
+  steps.push(:move("login", "review", :last))
+  for change in board.revise(steps) {
+    Console.print("{change.member}: {change.from else "new"} -> {change.to else "gone"}")
+  }
+
+  show(board, "An urgent card starts as another goes to review")
 }

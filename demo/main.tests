@@ -27,6 +27,13 @@ test "the demo prints the board after each change" {
       todo    [themes, export]
       doing   [login, search]
     export is in todo
+    Not yet: doing would hold 3, and its maximum is 2; review would hold 0, and its minimum is 1
+    login: doing -> review
+    outage: new -> doing
+    An urgent card starts as another goes to review
+      todo    [themes, export]
+      doing   [outage, search]
+      review  [login]
 
     """
 }
