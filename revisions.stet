@@ -43,9 +43,14 @@ RevisionRefusal<G: Shown + Owned, M: Shown + Owned> is Shown {
 // the order that they had, and newcomers follow in the order that they end in.
 pub fn Roster.revise(edit self, steps: [Step<G, M>]) -> ignorable List<OwnerChange<G, M>>
     fails RevisionRefusal<G, M> {
+  claim if fails { identical(self, old self) }
+  claim if succeeds { @is_report(result, old self) }
+
   draft = @draft(steps)
   report = draft.report(self)
+  spec stored = draft
   @store_draft(draft, report)
+  proof report_carries_over(stored, old self, self, report)
   report
 }
 
@@ -65,12 +70,16 @@ type Draft<G: Key + Copy + Owned, M: Key + Copy + Owned> {
 
 // Returns the draft of a revision, if that's accepted.
 fn Roster.draft(self, steps: [Step<G, M>]) -> Draft<G, M> {
+  claim if succeeds { result.is_draft_of(self) and result.is_within_limits() }
+
   var draft = Draft<G, M> {
     roster: Roster { groups: Map(), owners: Map(), next_serial: @next_serial },
     limits: Map(),
   }
 
   for at, step in steps {
+    invariant draft.is_draft_of(self)
+
     draft.take_step(self, step) catch refusal {
       fail RevisionRefusal<G, M>.bad_step(at + 1, refusal)
     }
@@ -83,6 +92,9 @@ fn Roster.draft(self, steps: [Step<G, M>]) -> Draft<G, M> {
 
 // Here and below, `start` is the roster that's being revised.
 fn Draft.take_step(edit self, start: Roster<G, M>, step: Step<G, M>) {
+  proved require @is_draft_of(start)
+  claim if succeeds { @is_draft_of(start) }
+
   @prepare(start, step)
   @roster.make_without_limits(step)
   if step is :add_group(group, limits, _)
@@ -95,6 +107,10 @@ fn Draft.take_step(edit self, start: Roster<G, M>, step: Step<G, M>) {
 // Copies in the groups that a step touches, and checks that no other has one of its new keys. A
 // spot's member needs nothing, since it only counts if it's in the spot's own group.
 fn Draft.prepare(edit self, start: Roster<G, M>, step: Step<G, M>) {
+  proved require @is_draft_of(start)
+  claim @is_draft_of(start) and @extends(old self, start)
+  claim if succeeds { @knows_all(start, step) }
+
   match step {
     :add_group(group, _, members) => {
       @check_new_group(start, group)
@@ -110,10 +126,21 @@ fn Draft.prepare(edit self, start: Roster<G, M>, step: Step<G, M>) {
       @touch(start, to)
     }
     :move_all(members, to, _) => {
-      for member in members { @touch_owner(start, member) }
+      for at, member in members {
+        invariant @is_draft_of(start) and @extends(old self, start)
+        invariant every done in members[..at] { @knows_member(start, done) }
+
+        @touch_owner(start, member)
+      }
+
       @touch(start, to)
     }
-    :transfer(batch) => for transfer in batch {
+    :transfer(batch) => for at, transfer in batch {
+      invariant @is_draft_of(start) and @extends(old self, start)
+      invariant every done in batch[..at] {
+        @knows_member(start, done.member) and @knows_group(start, done.to)
+      }
+
       @touch_owner(start, transfer.member)
       @touch(start, transfer.to)
     }
@@ -145,10 +172,16 @@ fn Draft.check_new_member(self, start: Roster<G, M>, member: M) {
 
 // A member that has changed groups was in one that's been touched, so its old owner is enough.
 fn Draft.touch_owner(edit self, start: Roster<G, M>, member: M) {
+  proved require @is_draft_of(start)
+  claim @is_draft_of(start) and @extends(old self, start) and @knows_member(start, member)
+
   if start.owners.get(member) is some(key) { @touch(start, key) }
 }
 
 fn Draft.touch(edit self, start: Roster<G, M>, key: G) {
+  proved require @is_draft_of(start)
+  claim @is_draft_of(start) and @extends(old self, start) and @knows_group(start, key)
+
   if @limits.has(key) { return }
   group = start.groups.get(key) else return
   @roster.add_copy(key, group)
@@ -157,12 +190,28 @@ fn Draft.touch(edit self, start: Roster<G, M>, key: G) {
 
 // Adds a copy of another roster's group, with the same age and no limits.
 fn Roster.add_copy(edit self, key: G, group: Group<M>) {
+  proved require not @groups.has(key), group.serial < @next_serial
+  proved require every _, other in @groups { other.serial != group.serial }
+  proved require @are_new(group.members)
+
   set_owner(edit @owners, group.members, key)
   @groups[key] = Group { serial: group.serial, limits: Limits {}, members: group.members }
 }
 
 // Makes a step in a roster whose groups have no limits, and gives them none.
 fn Roster.make_without_limits(edit self, step: Step<G, M>) {
+  proved require @has_no_limits()
+  claim @has_no_limits() and @next_serial >= old @next_serial
+  claim every key, group in @groups {
+    if (old self).serial(key) is some(serial) {
+      group.serial == serial
+    } else {
+      group.serial == old @next_serial and step.limits_for(key) is not none
+    }
+  }
+
+  claim every member, _ in @owners { (old @owners).has(member) or step.names_member(member) }
+
   match step {
     :add_group(group, _, members) => @add_group(group, Limits {}, members)
     :set_limits(group, _) => @set_limits(group, Limits {})
@@ -180,8 +229,15 @@ fn Roster.make_without_limits(edit self, step: Step<G, M>) {
 
 // Returns a refusal for each group that's outside its limits, oldest first.
 fn Draft.bad_sizes(self) -> List<Refusal<G, M>> {
+  proved require every key, _ in @roster.groups { @limits.has(key) }
+  claim result.is_empty() == @is_within_limits()
+
   var refusals = List<Refusal<G, M>>()
-  for key in @roster.groups() {
+  keys = @roster.groups()
+  for at, key in keys {
+    invariant refusals.is_empty()
+      == every done in keys[..at] { @limits[done].allows(@roster.groups[done].members.size) }
+
     check_size<G, M>(key, @limits[key], @roster.groups[key].members.size) catch refusal {
       refusals.push(refusal)
     }
@@ -192,24 +248,69 @@ fn Draft.bad_sizes(self) -> List<Refusal<G, M>> {
 
 // Lists the members who were there at the start and have another owner now, and then the newcomers.
 fn Draft.report(self, start: Roster<G, M>) -> List<OwnerChange<G, M>> {
+  proved require @is_draft_of(start)
+  claim @is_report(result, start)
+
   touched = @limits.keys().filter(key => start.groups.has(key))
   leavers = start.members_where(touched, (key, member) => @roster.owners.get(member) != key)
   newcomers =
     @roster.members_where(@roster.groups.keys(), (_, member) => not start.owners.has(member))
-  (leavers + newcomers).map(member => OwnerChange<G, M> {
+  prove every member in leavers {
+    start.owner(member) is not none and @knows_member(start, member)
+  }
+
+  prove every member in newcomers { start.owner(member) is none }
+  members = leavers + newcomers
+  prove every member: M {
+    members.count_of(member) == Int(start.owner(member) != @owner(start, member))
+  }
+
+  prove @roster.is_in_report_order(members, start)
+
+  report = members.map(member => OwnerChange<G, M> {
     member,
     from: start.owners.get(member),
     to: @roster.owners.get(member),
   })
+
+  prove report.map(change => change.member) == members
+  report
 }
 
 // Returns those of these groups' members that pass a test, in order, with older groups first.
 fn Roster.members_where(self, keys: [G], is_wanted: pure fn(G, M) -> Bool) -> List<M> {
-  proved require every key in keys { @groups.has(key) }
+  proved require every key in keys { @groups.has(key) and keys.count_of(key) == 1 }
+  claim every member: M {
+    result.count_of(member)
+      == Int(@owners.get(member) is some(key) and keys.has(key) and is_wanted(key, member))
+  }
+
+  claim @is_in_sequence(result)
 
   var wanted = List<M>()
-  for key in keys.sorted_by(each => @groups[each].serial) {
-    for member in @groups[key].members {
+  sorted = @oldest_first(keys)
+  for done, key in sorted {
+    invariant every other: M {
+      wanted.count_of(other) == Int(
+        @owners.get(other) is some(owner) and sorted[..done].has(owner) and is_wanted(owner, other)
+      )
+    }
+
+    invariant @is_in_sequence(wanted)
+
+    proof lookups_agree(self, key)
+    spec older = wanted
+    prove every other in older { @owners.get(other) is some(owner) and @is_older(owner, key) }
+    for at, member in @groups[key].members {
+      invariant every other: M {
+        wanted.count_of(other)
+          == older.count_of(other)
+            + Int(@groups[key].members[..at].has(other) and is_wanted(key, other))
+      }
+
+      invariant @is_in_sequence(wanted)
+
+      prove every other in wanted { @comes_before(other, member) }
       if is_wanted(key, member) { wanted.push(member) }
     }
   }
@@ -217,8 +318,30 @@ fn Roster.members_where(self, keys: [G], is_wanted: pure fn(G, M) -> Bool) -> Li
   wanted
 }
 
+fn Roster.oldest_first(self, keys: [G]) -> List<G> {
+  proved require every key in keys { @groups.has(key) and keys.count_of(key) == 1 }
+  claim every key: G { result.has(key) == keys.has(key) }
+  claim every at, key in result {
+    every earlier in 0..at { @is_older(result[earlier], key) }
+  }
+
+  sorted = keys.sorted_by(key => @groups[key].serial)
+  prove every at, key in sorted {
+    every earlier in 0..at { sorted[earlier] != key }
+  } by {
+    permutation_count_of(sorted, keys, key)
+    if sorted[earlier] == key { count_of_repeated(sorted, earlier, at) }
+  }
+
+  sorted
+}
+
 // This is the only part of a revision that edits the roster, and it can't fail.
 fn Roster.store_draft(edit self, take draft: Draft<G, M>, report: [OwnerChange<G, M>]) {
+  proved require draft.is_draft_of(self), draft.is_within_limits(), draft.is_report(report, self)
+  claim (old draft).stands_for(old self, self)
+  claim every key, group in @groups { (old draft).limits_of(old self, key) == group.limits }
+
   Draft { roster, limits } = take draft
   Roster { groups, next_serial, .. } = take roster
   store_groups(edit @groups, groups, limits)
@@ -232,9 +355,27 @@ fn store_groups<G: Key + Copy + Owned, M: Owned>(
   limits: Map<G, Limits>,
 ) {
   proved require every key, _ in drafted { limits.has(key) }
+  claim every key: G {
+    if (old drafted).get(key) is some(group) {
+      identical(groups.get(key), some(Group { ..group, limits: limits[key] }))
+    } else if limits.has(key) {
+      not groups.has(key)
+    } else {
+      identical(groups.get(key), (old groups).get(key))
+    }
+  }
 
   for key, _ in limits { _ = groups.swap_remove(key) }
+  spec untouched = groups
   for key, edit group in drafted {
+    invariant every other: G {
+      if (old drafted).get(other) is some(was) and not _rest.has(other) {
+        identical(groups.get(other), some(Group { ..was, limits: limits[other] }))
+      } else {
+        identical(groups.get(other), untouched.get(other))
+      }
+    }
+
     groups[key] = Group {
       serial: group.serial,
       limits: limits[key],
@@ -244,10 +385,17 @@ fn store_groups<G: Key + Copy + Owned, M: Owned>(
   }
 }
 
-fn store_changes<G: Copy + Owned, M: Key + Copy + Owned>(
+fn store_changes<G: Key + Copy + Owned, M: Key + Copy + Owned>(
   edit owners: Map<M, G>,
   report: [OwnerChange<G, M>],
 ) {
+  proved require report.all_distinct(change => change.member)
+  claim every change in report { owners.get(change.member) == change.to }
+  claim every member: M {
+    report.map(change => change.member).has(member)
+      or owners.get(member) == (old owners).get(member)
+  }
+
   for change in report {
     if change.to is some(key) {
       owners[change.member] = key

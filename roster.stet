@@ -8,7 +8,8 @@ pub module
 
 must only panic explicitly
 
-part batches, revisions, order, refusals, proofs/counts, proofs/lineups, proofs/ranks, proofs/spots
+part batches, revisions, order, refusals, steps
+part proofs/counts, proofs/drafts, proofs/lineups, proofs/ranks, proofs/spots
 
 // The fewest and the most members that a group may hold. `Limits {}` allows any number.
 pub data Limits { min: Size = 0, max: Size? = none }

@@ -1,0 +1,145 @@
+// The definitions and lemmas that tie a revision's draft to the roster that it stands for.
+
+part of roster
+
+spec fn Roster.serial(self, key: G) -> Int? { @groups.get(key)?.serial }
+
+spec fn Roster.has_no_limits(self) -> Bool {
+  every _, group in @groups { group.limits.min == 0 and group.limits.max is none }
+}
+
+// Whether the draft's groups could be put beside the untouched ones, with no member or age in both.
+spec fn Draft.is_draft_of(self, start: Roster<G, M>) -> Bool {
+  @roster.has_no_limits()
+    and @roster.next_serial >= start.next_serial
+    and (every key, group in @roster.groups {
+      @limits.has(key) and (group.serial >= start.next_serial or start.serial(key) == group.serial)
+    })
+    and every member, _ in @roster.owners { @knows_member(start, member) }
+}
+
+// Whether the draft can answer for a key, since no untouched group has it.
+spec fn Draft.knows_group(self, start: Roster<G, M>, key: G) -> Bool {
+  @limits.has(key) or not start.groups.has(key)
+}
+
+spec fn Draft.knows_member(self, start: Roster<G, M>, member: M) -> Bool {
+  if start.owners.get(member) is some(key) { @limits.has(key) } else { true }
+}
+
+spec fn Draft.knows_all(self, start: Roster<G, M>, step: Step<G, M>) -> Bool {
+  (every key: G {
+    if step.names_group(key) { @knows_group(start, key) }
+  })
+    and every member: M {
+      if step.names_member(member) { @knows_member(start, member) }
+    }
+}
+
+spec fn Step.names_group<G: Key + Owned, M: Owned>(self, key: G) -> Bool {
+  match self {
+    :add_group(group, _, _) | :set_limits(group, _) => key == group
+    :add(_, to, _) | :move(_, to, _) | :move_all(_, to, _) => key == to
+    :transfer(batch) => any transfer in batch { transfer.to == key }
+    :split(group, _, into, _) | :merge(group, into, _) | :remove_group(group, :send_to(into)) =>
+      key == group or key == into
+    :remove_group(group, _) => key == group
+    :remove(_) | :swap(_, _) => false
+  }
+}
+
+// This leaves out a member that's only named by a spot.
+spec fn Step.names_member<G: Owned, M: Key + Owned>(self, member: M) -> Bool {
+  match self {
+    :add_group(_, _, members) | :move_all(members, _, _) => members.has(member)
+    :add(named, _, _) | :remove(named) | :move(named, _, _) => member == named
+    :transfer(batch) => moves(batch, member)
+    :swap(a, b) => member == a or member == b
+    else => false
+  }
+}
+
+// Whether the draft is an earlier one with more of the roster's groups copied in.
+spec fn Draft.extends(self, before: Draft<G, M>, start: Roster<G, M>) -> Bool {
+  @roster.next_serial == before.roster.next_serial and every key: G {
+    if before.limits.has(key) or not @limits.has(key) {
+      @limits.get(key) == before.limits.get(key) and @roster.has_same_group(before.roster, key)
+    } else {
+      @limits.get(key) == start.limits(key) and @roster.has_same_group(start, key)
+    }
+  }
+}
+
+// Whether both lack a group, or have it with the same members and age.
+spec fn Roster.has_same_group(self, other: Roster<G, M>, key: G) -> Bool {
+  @members(key) == other.members(key) and @serial(key) == other.serial(key)
+}
+
+// Whether `whole` has the draft's groups and the untouched ones, whatever its limits are.
+spec fn Draft.stands_for(self, start: Roster<G, M>, whole: Roster<G, M>) -> Bool {
+  whole.next_serial == @roster.next_serial and every key: G {
+    if @limits.has(key) {
+      whole.has_same_group(@roster, key)
+    } else {
+      whole.has_same_group(start, key)
+    }
+  }
+}
+
+spec fn Draft.owner(self, start: Roster<G, M>, member: M) -> G? {
+  if @knows_member(start, member) { @roster.owners.get(member) } else { start.owners.get(member) }
+}
+
+spec fn Draft.limits_of(self, start: Roster<G, M>, key: G) -> Limits? {
+  if @limits.has(key) { @limits.get(key) } else { start.limits(key) }
+}
+
+spec fn Draft.is_within_limits(self) -> Bool {
+  every key, group in @roster.groups {
+    @limits.get(key) is some(limits) and limits.allows(group.members.size)
+  }
+}
+
+// This is `Roster.is_report`, for the roster that the draft stands for.
+spec fn Draft.is_report(self, report: [OwnerChange<G, M>], start: Roster<G, M>) -> Bool {
+  (every member: M {
+    report.map(change => change.member).count_of(member)
+      == Int(start.owner(member) != @owner(start, member))
+  })
+    and (every change in report {
+      change.from == start.owner(change.member) and change.to == @owner(start, change.member)
+    })
+    and @roster.is_in_report_order(report.map(change => change.member), start)
+}
+
+spec fn Roster.is_in_sequence(self, members: [M]) -> Bool {
+  every i, later in members {
+    every j in 0..i { @comes_before(members[j], later) }
+  }
+}
+
+proof fn owners_carry_over<G: Key + Copy + Owned, M: Key + Copy + Owned>(
+  draft: Draft<G, M>,
+  start: Roster<G, M>,
+  whole: Roster<G, M>,
+) {
+  require draft.is_draft_of(start), draft.stands_for(start, whole)
+  claim every member: M { whole.owner(member) == draft.owner(start, member) }
+}
+
+proof fn report_carries_over<G: Key + Copy + Owned, M: Key + Copy + Owned>(
+  draft: Draft<G, M>,
+  start: Roster<G, M>,
+  whole: Roster<G, M>,
+  report: [OwnerChange<G, M>],
+) {
+  require draft.is_draft_of(start), draft.stands_for(start, whole), draft.is_report(report, start)
+  claim whole.is_report(report, start)
+
+  owners_carry_over(draft, start, whole)
+  prove every a: M {
+    every b: M {
+      if draft.roster.comes_before(a, b) { whole.comes_before(a, b) }
+    }
+  }
+}
