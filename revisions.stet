@@ -201,15 +201,11 @@ fn Roster.add_copy(edit self, key: G, group: Group<M>) {
 // Makes a step in a roster whose groups have no limits, and gives them none.
 fn Roster.make_without_limits(edit self, step: Step<G, M>) {
   proved require @has_no_limits()
-  claim @has_no_limits() and @next_serial >= old @next_serial
-  claim every key, group in @groups {
-    if (old self).serial(key) is some(serial) {
-      group.serial == serial
-    } else {
-      group.serial == old @next_serial and step.limits_for(key) is not none
-    }
-  }
-
+  claim @has_no_limits()
+  claim succeeds == (old self).can_make(step)
+  claim if fails refusal { (old self).is_bad_step(refusal, step) }
+  claim if succeeds { @has_made(step, old self) }
+  claim every key, _ in @groups { (old @groups).has(key) or step.limits_for(key) is not none }
   claim every member, _ in @owners { (old @owners).has(member) or step.names_member(member) }
 
   match step {

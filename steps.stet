@@ -2,6 +2,140 @@
 
 part of roster
 
+// Whether a step can be made, with limits ignored.
+pub spec fn Roster.can_make(self, step: Step<G, M>) -> Bool {
+  match step {
+    :add_group(group, _, members) => @members(group) is none and @are_new(members)
+    :set_limits(group, _) | :remove_group(group, :hand_back) => @members(group) is not none
+    :add(member, to, spot) => @owner(member) is none and @has_place(to, spot, 0)
+    :remove(member) => @owner(member) is not none
+    :move(member, to, spot) =>
+      @owner(member) is some(from) and @has_place(to, spot, Int(from == to))
+    :move_all(members, to, spot) => if members.is_empty() {
+      @has_place(to, spot, 0)
+    } else {
+      @can_arrange(batch_of(members, to, spot))
+    }
+    :transfer(batch) => @can_arrange(batch)
+    :swap(a, b) => @owner(a) is not none and @owner(b) is not none
+    :split(group, spot, into, _) => @has_place(group, spot, 0) and @members(into) is none
+    :merge(group, into, spot) =>
+      @members(group) is not none and group != into and @has_place(into, spot, 0)
+    :remove_group(group, :send_to(into)) =>
+      @members(group) is not none and group != into and @members(into) is not none
+    :remove_group(group, :refuse) => @members(group) is some(members) and members.size == 0
+  }
+}
+
+// Whether a group exists and has a spot, when this many of its own members move.
+pub spec fn Roster.has_place(self, group: G, spot: Spot<M>, moving: Int) -> Bool {
+  @members(group) is some(members) and @has_spot(group, spot, members.size - moving)
+}
+
+// This is `can_transfer`, with limits ignored.
+pub spec fn Roster.can_arrange(self, batch: [Transfer<G, M>]) -> Bool {
+  @has_keys_for(batch) and every transfer in batch {
+    @has_spot(transfer.to, transfer.spot, @staying(transfer.to, batch))
+  }
+}
+
+pub spec fn batch_of<G: Copy + Owned, M: Copy + Owned>(
+  members: [M],
+  to: G,
+  spot: Spot<M>,
+) -> [Transfer<G, M>] {
+  members.map(member => Transfer { member, to, spot })
+}
+
+// Whether a refusal is true of a step and the roster, and isn't about a size.
+pub spec fn Roster.is_bad_step(self, refusal: Refusal<G, M>, step: Step<G, M>) -> Bool {
+  refusal is not (:too_many(_, _, _) | :too_few(_, _, _)) and match step {
+    :add_group(group, _, members) => @is_taken_group(refusal, group)
+      or @is_taken_member(refusal, members)
+      or refusal.is_repeat_in(members)
+    :set_limits(group, _) | :remove_group(group, :hand_back) => @is_missing_group(refusal, group)
+    :add(member, to, spot) =>
+      @is_taken_member(refusal, [member]) or @is_bad_place(refusal, to, spot, 0)
+    :remove(member) => @is_missing_member(refusal, member)
+    :move(member, to, spot) => @is_missing_member(refusal, member)
+      or @is_bad_place(refusal, to, spot, Int(@owner(member) == to))
+    :move_all(members, to, spot) => if members.is_empty() {
+      @is_bad_place(refusal, to, spot, 0)
+    } else {
+      @is_bad_batch(refusal, batch_of(members, to, spot))
+    }
+    :transfer(batch) => @is_bad_batch(refusal, batch)
+    :swap(a, b) => @is_missing_member(refusal, a) or @is_missing_member(refusal, b)
+    :split(group, spot, into, _) =>
+      @is_bad_place(refusal, group, spot, 0) or @is_taken_group(refusal, into)
+    :merge(group, into, spot) => @is_bad_merge(refusal, group, into, spot)
+    :remove_group(group, :send_to(into)) => @is_bad_merge(refusal, group, into, :last)
+    :remove_group(group, :refuse) => @is_missing_group(refusal, group)
+      or (refusal is :not_empty(named) and named == group and @held_by(group).size > 0)
+  }
+}
+
+pub spec fn Roster.is_bad_place(
+  self,
+  refusal: Refusal<G, M>,
+  group: G,
+  spot: Spot<M>,
+  moving: Int,
+) -> Bool {
+  @is_missing_group(refusal, group) or @is_missing_spot(refusal, group, spot, moving)
+}
+
+// Whether the groups, their members and their ages are what a step makes of those in `before`.
+pub spec fn Roster.has_made(self, step: Step<G, M>, before: Roster<G, M>) -> Bool {
+  @has_ages_after(step, before) and match step {
+    :move_all(members, to, spot) => @has_transferred(batch_of(members, to, spot), before)
+    :transfer(batch) => @has_transferred(batch, before)
+    else => every group: G { @members(group) == before.members_after(step, group) }
+  }
+}
+
+// Whether each group that remains has kept its age, and one that the step made is the newest.
+pub spec fn Roster.has_ages_after(self, step: Step<G, M>, before: Roster<G, M>) -> Bool {
+  @next_serial == before.next_serial + Int(step is :add_group(_, _, _) | :split(_, _, _, _))
+    and every key, group in @groups { group.serial == (before.serial(key) else before.next_serial) }
+}
+
+pub spec fn Roster.has_transferred(self, batch: [Transfer<G, M>], before: Roster<G, M>) -> Bool {
+  (every group: G { (@members(group) is none) == (before.members(group) is none) })
+    and (every transfer in batch { @owner(transfer.member) == transfer.to })
+    and (every member: M {
+      moves(batch, member) or @owner(member) == before.owner(member)
+    })
+    and @is_ordered_by(batch, before)
+}
+
+// What a group holds after a step that can be made and isn't a batch, or none if it's gone.
+pub spec fn Roster.members_after(self, step: Step<G, M>, key: G) -> [M]? {
+  held = @held_by(key)
+  match step {
+    :add_group(group, _, members) if key == group => members
+    :add(member, to, spot) if key == to => inserted(held, try spot.index_in(held), [member])
+    :move(member, to, spot) if key == to =>
+      inserted(without(held, member), try spot.index_for(member, held), [member])
+    :remove(member) | :move(member, _, _) if @owner(member) == key => without(held, member)
+    :swap(a, b) => (try @members(key)).map(member => if member == a {
+      b
+    } else if member == b {
+      a
+    } else {
+      member
+    })
+    :split(group, spot, _, _) if key == group => held[..try spot.index_in(held)]
+    :split(group, spot, into, _) if key == into =>
+      @held_by(group)[try spot.index_in(@held_by(group))..]
+    :merge(group, _, _) | :remove_group(group, _) if key == group => none
+    :merge(group, into, spot) if key == into =>
+      inserted(held, try spot.index_in(held), @held_by(group))
+    :remove_group(group, :send_to(into)) if key == into => held + @held_by(group)
+    else => @members(key)
+  }
+}
+
 // The limits that a step gives to a group, or none if it doesn't.
 pub spec fn Step.limits_for<G: Key + Owned, M: Owned>(self, group: G) -> Limits? {
   match self {
