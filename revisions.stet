@@ -44,6 +44,18 @@ RevisionRefusal<G: Shown + Owned, M: Shown + Owned> is Shown {
 pub fn Roster.revise(edit self, steps: [Step<G, M>]) -> ignorable List<OwnerChange<G, M>>
     fails RevisionRefusal<G, M> {
   claim if fails { identical(self, old self) }
+  claim if fails refusal { @is_bad_revision(refusal, steps) }
+  claim if succeeds { (old self).can_make_all(steps) }
+  claim if succeeds {
+    every end: Roster<G, M> {
+      if end.is_after(steps, old self) { @has_groups_of(end) }
+    }
+  }
+
+  claim if succeeds {
+    every key, group in @groups { (old self).limits_after(steps, key) == group.limits }
+  }
+
   claim if succeeds { @is_report(result, old self) }
 
   draft = @draft(steps)
@@ -70,7 +82,9 @@ type Draft<G: Key + Copy + Owned, M: Key + Copy + Owned> {
 
 // Returns the draft of a revision, if that's accepted.
 fn Roster.draft(self, steps: [Step<G, M>]) -> Draft<G, M> {
+  claim if fails refusal { @is_bad_revision(refusal, steps) }
   claim if succeeds { result.is_draft_of(self) and result.is_within_limits() }
+  claim if succeeds { @can_make_all(steps) and result.has_taken(steps, self) }
 
   var draft = Draft<G, M> {
     roster: Roster { groups: Map(), owners: Map(), next_serial: @next_serial },
@@ -79,13 +93,18 @@ fn Roster.draft(self, steps: [Step<G, M>]) -> Draft<G, M> {
 
   for at, step in steps {
     invariant draft.is_draft_of(self)
+    invariant @can_make_all(steps[..at]) and draft.has_taken(steps[..at], self)
 
+    spec before = draft
     draft.take_step(self, step) catch refusal {
       fail RevisionRefusal<G, M>.bad_step(at + 1, refusal)
     }
+
+    proof one_more_step(before, draft, self, steps, at)
   }
 
   refusals = draft.bad_sizes()
+  proof sizes_carry_over(draft, self, steps, refusals)
   if not refusals.is_empty() { fail RevisionRefusal<G, M>.bad_sizes(refusals) }
   draft
 }
@@ -93,14 +112,44 @@ fn Roster.draft(self, steps: [Step<G, M>]) -> Draft<G, M> {
 // Here and below, `start` is the roster that's being revised.
 fn Draft.take_step(edit self, start: Roster<G, M>, step: Step<G, M>) {
   proved require @is_draft_of(start)
-  claim if succeeds { @is_draft_of(start) }
+  claim if succeeds { @is_draft_of(start) and @has_made(step, old self, start) }
+  claim if fails refusal { (old self).is_bad_step(refusal, step, start) }
 
+  proof clash_is_true(self, start, step)
   @prepare(start, step)
+  spec prepared = self
+  proof draft_is_enough(old self, prepared, start, step)
+  prove every whole: Roster<G, M> {
+    if (old self).stands_for(start, whole) {
+      whole.can_make(step) == @roster.can_make(step) and every refusal: Refusal<G, M> {
+        if @roster.is_bad_step(refusal, step) { whole.is_bad_step(refusal, step) }
+      }
+    }
+  } by {
+    same_answer(@roster, whole, step)
+  }
+
   @roster.make_without_limits(step)
   if step is :add_group(group, limits, _)
       | :set_limits(group, limits)
       | :split(_, _, group, limits) {
     @limits[group] = limits
+  }
+
+  prove every key: G {
+    @limits.get(key) == (step.limits_for(key) else prepared.limits.get(key))
+  }
+
+  prove every whole: Roster<G, M> {
+    every next: Roster<G, M> {
+      if (old self).stands_for(start, whole) and next.has_made(step, whole) {
+        @stands_for(start, next)
+      }
+    }
+  } by {
+    if (old self).stands_for(start, whole) and next.has_made(step, whole) {
+      same_result(prepared.roster, @roster, whole, next, step)
+    }
   }
 }
 
@@ -110,6 +159,7 @@ fn Draft.prepare(edit self, start: Roster<G, M>, step: Step<G, M>) {
   proved require @is_draft_of(start)
   claim @is_draft_of(start) and @extends(old self, start)
   claim if succeeds { @knows_all(start, step) }
+  claim if fails refusal { (old self).is_clash(refusal, step, start) }
 
   match step {
     :add_group(group, _, members) => {
@@ -226,13 +276,18 @@ fn Roster.make_without_limits(edit self, step: Step<G, M>) {
 // Returns a refusal for each group that's outside its limits, oldest first.
 fn Draft.bad_sizes(self) -> List<Refusal<G, M>> {
   proved require every key, _ in @roster.groups { @limits.has(key) }
-  claim result.is_empty() == @is_within_limits()
+  claim @are_bad_sizes(result)
 
   var refusals = List<Refusal<G, M>>()
   keys = @roster.groups()
   for at, key in keys {
-    invariant refusals.is_empty()
-      == every done in keys[..at] { @limits[done].allows(@roster.groups[done].members.size) }
+    invariant every refusal in refusals { @is_bad_size(refusal) }
+    invariant every refusal in refusals {
+      refusal.sized_group() is some(done) and keys[..at].has(done)
+    }
+
+    invariant every done in keys[..at] { @is_judged(done, refusals) }
+    invariant @roster.are_oldest_first(refusals)
 
     check_size<G, M>(key, @limits[key], @roster.groups[key].members.size) catch refusal {
       refusals.push(refusal)

@@ -9,7 +9,7 @@ pub module
 must only panic explicitly
 
 part batches, revisions, order, refusals, steps
-part proofs/counts, proofs/drafts, proofs/lineups, proofs/ranks, proofs/spots
+part proofs/counts, proofs/drafts, proofs/lineups, proofs/parts, proofs/ranks, proofs/spots
 
 // The fewest and the most members that a group may hold. `Limits {}` allows any number.
 pub data Limits { min: Size = 0, max: Size? = none }

@@ -2,6 +2,109 @@
 
 part of roster
 
+// Whether this is what `start` becomes if the steps are made one by one, with limits ignored. Its
+// own limits don't matter.
+pub spec fn Roster.is_after(self, steps: [Step<G, M>], start: Roster<G, M>) -> Bool {
+  last = steps.last() else return @has_groups_of(start)
+  any before: Roster<G, M> {
+    before.is_after(steps[..steps.size - 1], start)
+      and before.can_make(last)
+      and @has_made(last, before)
+  }
+}
+
+// Whether the two have the same groups, with the same members and ages.
+pub spec fn Roster.has_groups_of(self, other: Roster<G, M>) -> Bool {
+  @next_serial == other.next_serial and every key: G { @has_same_group(other, key) }
+}
+
+// Whether both lack a group, or have it with the same members and age.
+pub spec fn Roster.has_same_group(self, other: Roster<G, M>, key: G) -> Bool {
+  @members(key) == other.members(key) and @serial(key) == other.serial(key)
+}
+
+pub spec fn Roster.serial(self, key: G) -> Int? { @groups.get(key)?.serial }
+
+// Whether each step can be made on the roster as the earlier ones leave it.
+pub spec fn Roster.can_make_all(self, steps: [Step<G, M>]) -> Bool {
+  every at, step in steps {
+    every before: Roster<G, M> {
+      if before.is_after(steps[..at], self) { before.can_make(step) }
+    }
+  }
+}
+
+// The limits that a group has after the steps, if it exists then.
+pub spec fn Roster.limits_after(self, steps: [Step<G, M>], group: G) -> Limits? {
+  last = steps.last() else return @limits(group)
+  last.limits_for(group) else @limits_after(steps[..steps.size - 1], group)
+}
+
+// Whether a group is gone, or is within the limits that the steps leave it with.
+pub spec fn Roster.ends_within_limits(
+  self,
+  group: G,
+  steps: [Step<G, M>],
+  start: Roster<G, M>,
+) -> Bool {
+  @members(group) is not some(members)
+    or (start.limits_after(steps, group) is some(limits)
+      and members.size >= limits.min
+      and if limits.max is some(most) { members.size <= most })
+}
+
+// Whether a refusal is true of a revision and the roster that it starts from.
+pub spec fn Roster.is_bad_revision(
+  self,
+  refusal: RevisionRefusal<G, M>,
+  steps: [Step<G, M>],
+) -> Bool {
+  match refusal {
+    :bad_step(number, reason) => 1 <= number <= steps.size
+      and @can_make_all(steps[..number - 1])
+      and every before: Roster<G, M> {
+        if before.is_after(steps[..number - 1], self) {
+          not before.can_make(steps[number - 1]) and before.is_bad_step(reason, steps[number - 1])
+        }
+      }
+    :bad_sizes(refusals) => refusals.size > 0 and @can_make_all(steps) and every end: Roster<G, M> {
+      if end.is_after(steps, self) { end.are_bad_sizes(refusals, steps, self) }
+    }
+  }
+}
+
+// Whether there's one true refusal for each group that ends outside its limits, oldest first.
+pub spec fn Roster.are_bad_sizes(
+  self,
+  refusals: [Refusal<G, M>],
+  steps: [Step<G, M>],
+  start: Roster<G, M>,
+) -> Bool {
+  (every refusal in refusals {
+    refusal.sized_group() is some(group)
+      and @members(group) is some(members)
+      and start.limits_after(steps, group) is some(limits)
+      and refusal.is_bad_size(group, limits, members.size)
+  })
+    and (every group: G {
+      @ends_within_limits(group, steps, start)
+        or any refusal in refusals { refusal.sized_group() == group }
+    })
+    and @are_oldest_first(refusals)
+}
+
+pub spec fn Roster.are_oldest_first(self, refusals: [Refusal<G, M>]) -> Bool {
+  every i, later in refusals {
+    every j in 0..i {
+      refusals[j].sized_group() is some(a) and later.sized_group() is some(b) and @is_older(a, b)
+    }
+  }
+}
+
+pub spec fn Refusal.sized_group(self) -> G? {
+  if self is :too_many(group, _, _) | :too_few(group, _, _) { group } else { none }
+}
+
 // Whether a step can be made, with limits ignored.
 pub spec fn Roster.can_make(self, step: Step<G, M>) -> Bool {
   match step {

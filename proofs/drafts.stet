@@ -2,8 +2,6 @@
 
 part of roster
 
-spec fn Roster.serial(self, key: G) -> Int? { @groups.get(key)?.serial }
-
 spec fn Roster.has_no_limits(self) -> Bool {
   every _, group in @groups { group.limits.min == 0 and group.limits.max is none }
 }
@@ -70,11 +68,6 @@ spec fn Draft.extends(self, before: Draft<G, M>, start: Roster<G, M>) -> Bool {
   }
 }
 
-// Whether both lack a group, or have it with the same members and age.
-spec fn Roster.has_same_group(self, other: Roster<G, M>, key: G) -> Bool {
-  @members(key) == other.members(key) and @serial(key) == other.serial(key)
-}
-
 // Whether `whole` has the draft's groups and the untouched ones, whatever its limits are.
 spec fn Draft.stands_for(self, start: Roster<G, M>, whole: Roster<G, M>) -> Bool {
   whole.next_serial == @roster.next_serial and every key: G {
@@ -118,6 +111,33 @@ spec fn Roster.is_in_sequence(self, members: [M]) -> Bool {
   }
 }
 
+// Whether the draft stands for whatever the steps make of `start`, and has the limits that they
+// give.
+spec fn Draft.has_taken(self, steps: [Step<G, M>], start: Roster<G, M>) -> Bool {
+  (every whole: Roster<G, M> {
+    if whole.is_after(steps, start) { @stands_for(start, whole) }
+  }) and every key: G { @limits_of(start, key) == start.limits_after(steps, key) }
+}
+
+// Whether a refusal gives the size of one of the draft's groups, and the limit that it breaks.
+spec fn Draft.is_bad_size(self, refusal: Refusal<G, M>) -> Bool {
+  refusal.sized_group() is some(key)
+    and @roster.members(key) is some(members)
+    and @limits.get(key) is some(limits)
+    and refusal.is_bad_size(key, limits, members.size)
+}
+
+spec fn Draft.is_judged(self, key: G, refusals: [Refusal<G, M>]) -> Bool {
+  (@limits.get(key) is some(limits) and limits.allows(@roster.groups.get(key)?.members.size else 0))
+    or any refusal in refusals { refusal.sized_group() == key }
+}
+
+spec fn Draft.are_bad_sizes(self, refusals: [Refusal<G, M>]) -> Bool {
+  (every refusal in refusals { @is_bad_size(refusal) })
+    and (every key, _ in @roster.groups { @is_judged(key, refusals) })
+    and @roster.are_oldest_first(refusals)
+}
+
 proof fn owners_carry_over<G: Key + Copy + Owned, M: Key + Copy + Owned>(
   draft: Draft<G, M>,
   start: Roster<G, M>,
@@ -141,5 +161,109 @@ proof fn report_carries_over<G: Key + Copy + Owned, M: Key + Copy + Owned>(
     every b: M {
       if draft.roster.comes_before(a, b) { whole.comes_before(a, b) }
     }
+  }
+}
+
+proof fn sizes_carry_over<G: Key + Copy + Owned, M: Key + Copy + Owned>(
+  draft: Draft<G, M>,
+  start: Roster<G, M>,
+  steps: [Step<G, M>],
+  refusals: [Refusal<G, M>],
+) {
+  require draft.is_draft_of(start), draft.has_taken(steps, start), draft.are_bad_sizes(refusals)
+  claim every end: Roster<G, M> {
+    if end.is_after(steps, start) { end.are_bad_sizes(refusals, steps, start) }
+  }
+}
+
+proof fn one_more_step<G: Key + Copy + Owned, M: Key + Copy + Owned>(
+  before: Draft<G, M>,
+  after: Draft<G, M>,
+  start: Roster<G, M>,
+  steps: [Step<G, M>],
+  at: Int,
+) {
+  require 0 <= at < steps.size,
+    before.has_taken(steps[..at], start),
+    start.can_make_all(steps[..at])
+  require after.has_made(steps[at], before, start)
+  claim after.has_taken(steps[..at + 1], start) and start.can_make_all(steps[..at + 1])
+}
+
+// Whether the step can be made on what `before` stands for, and this stands for the result.
+spec fn Draft.has_made(self, step: Step<G, M>, before: Draft<G, M>, start: Roster<G, M>) -> Bool {
+  (every whole: Roster<G, M> {
+    if before.stands_for(start, whole) {
+      whole.can_make(step) and every next: Roster<G, M> {
+        if next.has_made(step, whole) { @stands_for(start, next) }
+      }
+    }
+  })
+    and every key: G {
+      @limits_of(start, key) == (step.limits_for(key) else before.limits_of(start, key))
+    }
+}
+
+spec fn Draft.is_bad_step(
+  self,
+  refusal: Refusal<G, M>,
+  step: Step<G, M>,
+  start: Roster<G, M>,
+) -> Bool {
+  every whole: Roster<G, M> {
+    if @stands_for(start, whole) {
+      not whole.can_make(step) and whole.is_bad_step(refusal, step)
+    }
+  }
+}
+
+// Whether a refusal says that one of a step's new keys is in an untouched group.
+spec fn Draft.is_clash(
+  self,
+  refusal: Refusal<G, M>,
+  step: Step<G, M>,
+  start: Roster<G, M>,
+) -> Bool {
+  match (refusal, step) {
+    (:group_exists(key), :add_group(group, _, _) | :split(_, _, group, _)) =>
+      key == group and not @knows_group(start, key)
+    (:member_exists(member), :add_group(_, _, _) | :add(_, _, _)) =>
+      step.names_member(member) and not @knows_member(start, member)
+    else => false
+  }
+}
+
+proof fn clash_is_true<G: Key + Copy + Owned, M: Key + Copy + Owned>(
+  draft: Draft<G, M>,
+  start: Roster<G, M>,
+  step: Step<G, M>,
+) {
+  require draft.is_draft_of(start)
+  claim every refusal: Refusal<G, M> {
+    every whole: Roster<G, M> {
+      if draft.is_clash(refusal, step, start) and draft.stands_for(start, whole) {
+        not whole.can_make(step) and whole.is_bad_step(refusal, step)
+      }
+    }
+  } by {
+    if draft.stands_for(start, whole) { owners_carry_over(draft, start, whole) }
+  }
+}
+
+// A prepared draft's own roster answers for the whole one.
+proof fn draft_is_enough<G: Key + Copy + Owned, M: Key + Copy + Owned>(
+  before: Draft<G, M>,
+  draft: Draft<G, M>,
+  start: Roster<G, M>,
+  step: Step<G, M>,
+) {
+  require draft.is_draft_of(start), draft.extends(before, start), draft.knows_all(start, step)
+  claim every whole: Roster<G, M> {
+    if before.stands_for(start, whole) {
+      draft.stands_for(start, whole) and draft.roster.is_enough_for(step, whole)
+    }
+  } by {
+    prove draft.stands_for(start, whole)
+    owners_carry_over(draft, start, whole)
   }
 }
