@@ -1,5 +1,7 @@
 // This file is only here for its proofs, and the package's users can't import it.
-import ./roster { Limits, Refusal, Removal, RevisionRefusal, Roster, Spot, Step, Transfer }
+import ./roster {
+  Limits, OwnerChange, Refusal, Removal, RevisionRefusal, Roster, Spot, Step, Transfer,
+}
 
 type Board = Roster<Text, Text>
 
@@ -55,6 +57,125 @@ pub fn an_empty_transfer_is_accepted(edit board: Board) {
   claim succeeds
 
   board.transfer([])
+}
+
+// A revision's own claims are about any roster that its steps lead to. This shows that there is
+// one, by comparing it with the ordinary calls, made one by one on a copy that has no limits.
+pub fn a_revision_does_what_its_steps_would(
+  edit board: Board,
+  steps: [Step<Text, Text>],
+) -> List<OwnerChange<Text, Text>> {
+  spec plain = one_by_one(old board, steps)
+
+  claim succeeds
+    == (plain.made == steps.size
+      and every group: Text { plain.board.ends_within_limits(group, steps, old board) })
+  claim if succeeds {
+    board.has_groups_of(plain.board) and board.is_report(result, old board)
+  }
+
+  claim if fails refusal {
+    match refusal {
+      :bad_step(number, reason) =>
+        number == plain.made + 1 and plain.board.is_bad_step(reason, steps[plain.made])
+      :bad_sizes(refusals) =>
+        plain.made == steps.size and plain.board.are_bad_sizes(refusals, steps, old board)
+    }
+  }
+
+  proof no_way_past(board, steps, plain.board, plain.made)
+  report = board.revise(steps)
+  prove plain.made == steps.size
+  prove plain.board.is_after(steps, old board)
+  report
+}
+
+pub data Progress { board: Board, made: Size }
+
+// Makes steps until one is refused.
+pub fn one_by_one(start: Board, steps: [Step<Text, Text>]) -> Progress {
+  claim result.made <= steps.size and result.board.is_after(steps[..result.made], start)
+  claim result.made == steps.size or not result.board.can_make(steps[result.made])
+  claim never panics except [roster.take_serial]
+  claim terminates
+
+  var board = without_limits(start)
+  for made, step in steps {
+    invariant has_no_limits(board) and board.is_after(steps[..made], start)
+
+    make_alone(edit board, step) catch _ { return Progress { board, made } }
+  }
+
+  Progress { board, made: steps.size }
+}
+
+spec fn has_no_limits(board: Board) -> Bool {
+  every group: Text {
+    if board.limits(group) is some(limits) { limits.min == 0 and limits.max is none }
+  }
+}
+
+fn without_limits(start: Board) -> Board {
+  claim has_no_limits(result) and result.has_groups_of(start)
+
+  var board = copy start
+  groups = start.groups()
+  for at, group in groups {
+    invariant board.has_groups_of(start)
+    invariant every done in groups[..at] { board.limits(done) == Limits {} }
+
+    board.set_limits(group, Limits {}) catch _ { never }
+  }
+
+  board
+}
+
+fn make_alone(edit board: Board, step: Step<Text, Text>) {
+  proved require has_no_limits(board)
+  claim succeeds == (old board).can_make(step)
+  claim if succeeds {
+    has_no_limits(board) and board.has_made(step, old board)
+  } else {
+    identical(board, old board)
+  }
+
+  match step {
+    :add_group(group, _, members) => board.add_group(group, Limits {}, members)
+    :set_limits(group, _) => board.set_limits(group, Limits {})
+    :add(member, to, spot) => board.add(member, to, spot)
+    :remove(member) => board.remove(member)
+    :move(member, to, spot) => board.move(member, to, spot)
+    :move_all(members, to, spot) => board.move_all(members, to, spot)
+    :transfer(batch) => board.transfer(batch)
+    :swap(a, b) => board.swap(a, b)
+    :split(group, spot, into, _) => board.split(group, spot, into, Limits {})
+    :merge(group, into, spot) => board.merge(group, into, spot)
+    :remove_group(group, removal) => board.remove_group(group, removal)
+  }
+}
+
+// If some steps lead to a roster, none of them is one that could never be made.
+proof fn no_way_past(start: Board, steps: [Step<Text, Text>], end: Board, made: Int) {
+  require 0 <= made <= steps.size, end.is_after(steps[..made], start)
+  claim every at in 0..made {
+    any before: Board {
+      before.is_after(steps[..at], start) and before.can_make(steps[at])
+    }
+  }
+
+  if made > 0 {
+    prove every before: Board {
+      if before.is_after(steps[..made - 1], start) {
+        every at in 0..made - 1 {
+          any earlier: Board {
+            earlier.is_after(steps[..at], start) and earlier.can_make(steps[at])
+          }
+        }
+      }
+    } by {
+      if before.is_after(steps[..made - 1], start) { no_way_past(start, steps, before, made - 1) }
+    }
+  }
 }
 
 // A method's own claims hold for any arguments, so they say nothing of its defaults. These do.

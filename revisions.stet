@@ -57,6 +57,8 @@ pub fn Roster.revise(edit self, steps: [Step<G, M>]) -> ignorable List<OwnerChan
   }
 
   claim if succeeds { @is_report(result, old self) }
+  claim if succeeds { (old self).try_revision(steps) == result }
+  claim if fails refusal { @try_revision(steps) fails tried and tried == refusal }
 
   draft = @draft(steps)
   report = draft.report(self)
