@@ -84,10 +84,7 @@ pub fn a_revision_does_what_its_steps_would(
   }
 
   proof no_way_past(board, steps, plain.board, plain.made)
-  report = board.revise(steps)
-  prove plain.made == steps.size
-  prove plain.board.is_after(steps, old board)
-  report
+  board.revise(steps)
 }
 
 pub data Progress { board: Board, made: Size }
@@ -101,6 +98,7 @@ pub fn one_by_one(start: Board, steps: [Step<Text, Text>]) -> Progress {
 
   var board = without_limits(start)
   for made, step in steps {
+    // The copy is itself a roster that the steps so far lead to.
     invariant has_no_limits(board) and board.is_after(steps[..made], start)
 
     make_alone(edit board, step) catch _ { return Progress { board, made } }

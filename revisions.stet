@@ -94,8 +94,10 @@ fn Roster.draft(self, steps: [Step<G, M>]) -> Draft<G, M> {
   }
 
   for at, step in steps {
+    // With the untouched groups, the draft is what the steps so far would make of the whole roster.
     invariant draft.is_draft_of(self)
-    invariant @can_make_all(steps[..at]) and draft.has_taken(steps[..at], self)
+      and @can_make_all(steps[..at])
+      and draft.has_taken(steps[..at], self)
 
     spec before = draft
     draft.take_step(self, step) catch refusal {
@@ -379,6 +381,8 @@ fn Roster.oldest_first(self, keys: [G]) -> List<G> {
   }
 
   sorted = keys.sorted_by(key => @groups[key].serial)
+
+  // No key is repeated, so no two have the same age.
   prove every at, key in sorted {
     every earlier in 0..at { sorted[earlier] != key }
   } by {
@@ -419,16 +423,7 @@ fn store_groups<G: Key + Copy + Owned, M: Owned>(
   }
 
   for key, _ in limits { _ = groups.swap_remove(key) }
-  spec untouched = groups
   for key, edit group in drafted {
-    invariant every other: G {
-      if (old drafted).get(other) is some(was) and not _rest.has(other) {
-        identical(groups.get(other), some(Group { ..was, limits: limits[other] }))
-      } else {
-        identical(groups.get(other), untouched.get(other))
-      }
-    }
-
     groups[key] = Group {
       serial: group.serial,
       limits: limits[key],

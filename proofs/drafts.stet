@@ -245,8 +245,6 @@ proof fn clash_is_true<G: Key + Copy + Owned, M: Key + Copy + Owned>(
         not whole.can_make(step) and whole.is_bad_step(refusal, step)
       }
     }
-  } by {
-    if draft.stands_for(start, whole) { owners_carry_over(draft, start, whole) }
   }
 }
 
@@ -263,7 +261,6 @@ proof fn draft_is_enough<G: Key + Copy + Owned, M: Key + Copy + Owned>(
       draft.stands_for(start, whole) and draft.roster.is_enough_for(step, whole)
     }
   } by {
-    prove draft.stands_for(start, whole)
     owners_carry_over(draft, start, whole)
   }
 }

@@ -132,10 +132,6 @@ proof fn same_lineup<G: Key + Copy + Owned, M: Key + Copy + Owned>(
 
   owners_agree(part, whole)
   if part.groups.has(key) {
-    prove every member: M {
-      (next.owner(member) == key) == (next_part.owner(member) == key)
-    }
-
     prove every a: M {
       every b: M {
         if next.owner(a) == key and next.owner(b) == key {
@@ -149,15 +145,6 @@ proof fn same_lineup<G: Key + Copy + Owned, M: Key + Copy + Owned>(
     order_decides_lineup(next, next_part, key)
   } else {
     prove every member: M { (next.owner(member) == key) == (whole.owner(member) == key) }
-    prove every a: M {
-      every b: M {
-        if next.owner(a) == key and next.owner(b) == key {
-          next.is_ahead(a, b) == whole.is_ahead(a, b)
-        }
-      }
-    } by {
-      unfold whole.belongs_ahead(batch, a, b)
-    }
 
     order_decides_lineup(next, whole, key)
   }
