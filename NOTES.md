@@ -1,7 +1,7 @@
 # Notes
 
 ## Open questions
-None.
+- Should a group with a minimum be clearable? The ticket says that a cleared group stays, empty, with the same limits, and doesn't mention minimums. That would break rule 2, so the rule is kept: `clear_group` refuses, as in `red would hold 0, and its minimum is 3`. A revision can still clear such a group, if it also refills it, lowers its minimum or removes it.
 
 ## Rules that must always hold
 1. Every member appears exactly once, in the group that its own lookup names.
@@ -9,7 +9,7 @@ None.
 3. A change that's refused changes nothing, even if most of its batch or its revision was fine.
 4. A batch is judged by how the groups end, so full groups can trade members.
 5. Members that move together keep their relative order, and so do those that stay.
-6. No member is lost. One only leaves when it's removed, or is handed back as its group is removed.
+6. No member is lost. One only leaves when it's removed, or is handed back as its group is cleared or removed.
 7. A refusal is true of the call and the roster, since callers show it to their users. In a revision, that's the roster as the earlier steps left it.
 8. A member lands at the spot that it asked for. Of those that go to the same spot, the ones from an older group go first.
 9. `groups()` lists each group once, oldest first, and the two counts match what the groups hold.
@@ -21,6 +21,8 @@ None.
 15. A revision's report lists exactly those whose group differs afterward.
 16. Trying a revision gives the answer that making it would, and changes nothing.
 17. A revision spends no time on groups that it doesn't touch, whether it's made, tried or refused.
+18. Those whom clearing a group hands back are exactly those who left, in the order that they had.
+19. Clearing a group changes no other group, and spends no time on any. The group keeps its limits and its place among the groups.
 
 ## Other rules that a user would notice
 - Limits include a minimum. A group is within them from the moment it's made, so one with a minimum has to start with members, or be filled by the revision that makes it.
