@@ -53,6 +53,7 @@ A lookup of an unknown key returns none. `members` and `owner` return borrows, s
 | `split(group, spot, into, limits)` | Sends the members behind the spot to a new group. |
 | `merge(group, into, spot)` | Moves all of a group's members, and removes the group. |
 | `remove_group(group, removal)` | Removes a group. If it has members, `:refuse` (the default) fails, `:hand_back` removes and returns them, and `:send_to(fallback)` puts them at the end of that group. |
+| `clear_group(group)` | Removes all of a group's members, and returns them in order. The group stays, with its limits and its place among the groups. If it has a minimum above 0, this fails with `too_few`. |
 | `revise(steps)` | Makes a list of those changes as one, and reports whose group has changed. See Revisions. |
 
 ## Spots and order

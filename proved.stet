@@ -254,6 +254,7 @@ pub fn make_any_call(edit board: Board, call: Call) {
     :split(group, spot, into, limits) => board.split(group, spot, into, limits)
     :merge(group, into, spot) => board.merge(group, into, spot)
     :remove_group(group, removal) => board.remove_group(group, removal)
+    :clear_group(group) => board.clear_group(group)
     :revise(steps) => board.revise(steps)
     :try_revision(steps) => _ = board.try_revision(steps)
     :allows(limits, size) => _ = limits.allows(size)
@@ -278,6 +279,7 @@ pub type Call =
   | split(Text, Spot<Text>, Text, Limits)
   | merge(Text, Text, Spot<Text>)
   | remove_group(Text, Removal<Text>)
+  | clear_group(Text)
   | revise(List<Step<Text, Text>>)
   | try_revision(List<Step<Text, Text>>)
   | allows(Limits, Int)

@@ -81,7 +81,9 @@ pub type Roster<G: Key + Copy + Owned, M: Key + Copy + Owned> {
   // Every group is within its limits.
   claim every _, group in @groups { group.limits.allows(group.members.size) }
   // Nobody is lost. The calls that remove members each say exactly whom.
-  claim every pub method except [remove, remove_group, revise] { @has_lost_only([], old self) }
+  claim every pub method except [remove, remove_group, clear_group, revise] {
+    @has_lost_only([], old self)
+  }
   // No two groups are the same age, and the next one will be the newest.
   claim every key, group in @groups {
     group.serial < @next_serial
@@ -444,6 +446,28 @@ pub fn Roster.remove_group(edit self, group: G, removal: Removal<G> = :refuse) -
       []
     }
   }
+}
+
+// Removes all of a group's members from the roster, and returns them in order. The group stays,
+// with its limits and its place among the groups, so one that has a minimum can't be cleared.
+pub fn Roster.clear_group(edit self, group: G) -> ignorable List<M> fails Refusal<G, M> {
+  spec held = (old self).held_by(group)
+
+  claim succeeds == ((old self).limits(group) is some(limits) and limits.min == 0)
+  claim if fails { identical(self, old self) }
+  claim if fails refusal {
+    @is_missing_group(refusal, group) or @is_bad_growth(refusal, group, -held.size)
+  }
+
+  claim if succeeds { result == held and @members(group) == [] }
+  claim if succeeds { @has_lost_only(result, old self) }
+  claim @differs_only_in([group], old self) and @has_limits_of(old self)
+
+  check_size<G, M>(group, @group(group).limits, 0)
+
+  members = @groups[group].split_off(0)
+  clear_owner(edit @owners, members)
+  members
 }
 
 // Returns a member's group and its position there.

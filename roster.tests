@@ -375,6 +375,43 @@ test "with no groups, an empty transfer is accepted but moving nobody is refused
   expect board.move_all([], "todo") fails :no_such_group("todo")
 }
 
+fn three_columns() -> Board {
+  var board = board_of("todo:abc done:fde later:g")
+  board.set_limits("done", Limits { max: 3 })
+  board
+}
+
+test "a cleared group hands back its members in order, and keeps its place and its limits" {
+  var board = three_columns()
+  expect board.clear_group("done") == ["f", "d", "e"]
+  expect picture_of(board) == "todo:abc done: later:g" and board.limits("done") == Limits { max: 3 }
+  expect board.member_count() == 4 and board.owner("d") is none and board.position("d") is none
+}
+
+test "a cleared group can be cleared again or refilled, and its members' keys are free" {
+  var board = three_columns()
+  board.clear_group("done")
+  expect board.clear_group("done") == []
+  board.add("d", "todo", :first)
+  board.move_all(["a", "b", "c"], "done")
+  expect words_of(() => board.move("g", "done")) == "done would hold 4, and its maximum is 3"
+  expect picture_of(board) == "todo:d done:abc later:g"
+}
+
+test "a missing group can't be cleared" {
+  var board = three_columns()
+  expect words_of(() => board.clear_group("gone")) == "there's no group gone"
+  expect picture_of(board) == "todo:abc done:fde later:g"
+}
+
+test "a group with a minimum can't be cleared" {
+  var board = three_columns()
+  least = each(1, 3)
+  board.set_limits("done", Limits { min: least })
+  expect board.clear_group("done") fails :too_few("done", 0, given) and given == least
+  expect picture_of(board) == "todo:abc done:fde later:g"
+}
+
 // Makes a change that can move or remove any share of a group, by any of the calls that do so.
 fn churn(edit rng: random.Rng, edit files: Roster<Int, Int>, new_key: Int) {
   from = rng.choice(files.groups()) else panic("a group is always left")
@@ -383,13 +420,14 @@ fn churn(edit rng: random.Rng, edit files: Roster<Int, Int>, new_key: Int) {
   count = rng.below(some_members.size + 1)
   rng.shuffle(edit some_members)
   some_members.truncate(count)
-  match rng.below(8) {
+  match rng.below(9) {
     0 => for member in some_members { files.remove(member) }
     1 => for member in some_members { files.move(member, to) }
     2 => files.move_all(some_members, to)
     3 => for n in 0..200 { files.add(new_key * 200 + n, to) }
     4 if from != to => files.merge(from, into: to)
     5 => files.revise(some_members.map(member => Step<Int, Int>.remove(member)))
+    6 => files.clear_group(from)
     else => files.split(from, :at(count), into: new_key)
   }
 }

@@ -54,6 +54,18 @@ test "changing a small group doesn't visit a large one" {
   }
 }
 
+test "clearing a group doesn't visit the others, or the members that it once had" {
+  var files = Roster<Int, Int>.new()
+  files.add_group(-1, members: numbers())
+  expect files.clear_group(-1) == numbers()
+
+  for n in 0..size { files.add_group(n, members: [n]) }
+  for _ in 0..size {
+    files.add(-1, to: -1)
+    expect files.clear_group(-1) == [-1]
+  }
+}
+
 test "a revision doesn't visit a large group that it doesn't touch, even to find a key taken" {
   var files = Roster<Int, Int>.new()
   files.add_group(0, members: numbers())
