@@ -85,7 +85,7 @@ fn main() {
 }
 ```
 
-A `Step` has a case for each of the eleven other changes, with the same name and arguments. A case has no defaults, so write out `:last`, `Limits {}`, `[]` or `:refuse`. Steps happen in order, each on the roster as the earlier ones left it, and each does what that change does alone. No limit is checked until the last is done. Then every group that's left has to be within the limits that it has at the end.
+A `Step` has a case for each of the twelve other changes, with the same name and arguments. A case has no defaults, so write out `:last`, `Limits {}`, `[]` or `:refuse`. Steps happen in order, each on the roster as the earlier ones left it, and each does what that change does alone. No limit is checked until the last is done. Then every group that's left has to be within the limits that it has at the end.
 
 `revise` returns an `OwnerChange { member, from, to }` for each member whose group's key at the end differs from the one at the start. A newcomer has no `from`, and one who left has no `to`. Those who were members at the start come first, in the order that they had, and newcomers follow in the order that they end in. In both, older groups go first.
 

@@ -149,6 +149,7 @@ fn make_alone(edit board: Board, step: Step<Text, Text>) {
     :split(group, spot, into, _) => board.split(group, spot, into, Limits {})
     :merge(group, into, spot) => board.merge(group, into, spot)
     :remove_group(group, removal) => board.remove_group(group, removal)
+    :clear_group(group) => board.clear_group(group)
   }
 }
 

@@ -17,6 +17,7 @@ pub type Step<G: Owned, M: Owned> =
   | split(group: G, spot: Spot<M>, into: G, limits: Limits)
   | merge(group: G, into: G, spot: Spot<M>)
   | remove_group(group: G, removal: Removal<G>)
+  | clear_group(group: G)
 
 // An entry in a revision's report. A newcomer has no `from`, and a member that left has no `to`.
 pub data OwnerChange<G: Owned, M: Owned> { member: M, from: G?, to: G? }
@@ -210,7 +211,7 @@ fn Draft.prepare(edit self, start: Roster<G, M>, step: Step<G, M>) {
       @touch(start, group)
       @touch(start, into)
     }
-    :set_limits(group, _) | :remove_group(group, _) => @touch(start, group)
+    :set_limits(group, _) | :remove_group(group, _) | :clear_group(group) => @touch(start, group)
   }
 }
 
@@ -274,6 +275,7 @@ fn Roster.make_without_limits(edit self, step: Step<G, M>) {
     :split(group, spot, into, _) => @split(group, spot, into, Limits {})
     :merge(group, into, spot) => @merge(group, into, spot)
     :remove_group(group, removal) => @remove_group(group, removal)
+    :clear_group(group) => @clear_group(group)
   }
 }
 

@@ -109,7 +109,8 @@ pub spec fn Refusal.sized_group(self) -> G? {
 pub spec fn Roster.can_make(self, step: Step<G, M>) -> Bool {
   match step {
     :add_group(group, _, members) => @members(group) is none and @are_new(members)
-    :set_limits(group, _) | :remove_group(group, :hand_back) => @members(group) is not none
+    :set_limits(group, _) | :remove_group(group, :hand_back) | :clear_group(group) =>
+      @members(group) is not none
     :add(member, to, spot) => @owner(member) is none and @has_place(to, spot, 0)
     :remove(member) => @owner(member) is not none
     :move(member, to, spot) =>
@@ -156,7 +157,8 @@ pub spec fn Roster.is_bad_step(self, refusal: Refusal<G, M>, step: Step<G, M>) -
     :add_group(group, _, members) => @is_taken_group(refusal, group)
       or @is_taken_member(refusal, members)
       or refusal.is_repeat_in(members)
-    :set_limits(group, _) | :remove_group(group, :hand_back) => @is_missing_group(refusal, group)
+    :set_limits(group, _) | :remove_group(group, :hand_back) | :clear_group(group) =>
+      @is_missing_group(refusal, group)
     :add(member, to, spot) =>
       @is_taken_member(refusal, [member]) or @is_bad_place(refusal, to, spot, 0)
     :remove(member) => @is_missing_member(refusal, member)
@@ -235,6 +237,7 @@ pub spec fn Roster.members_after(self, step: Step<G, M>, key: G) -> [M]? {
     :merge(group, into, spot) if key == into =>
       inserted(held, try spot.index_in(held), @held_by(group))
     :remove_group(group, :send_to(into)) if key == into => held + @held_by(group)
+    :clear_group(group) if key == group => []
     else => @members(key)
   }
 }

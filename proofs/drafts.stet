@@ -41,7 +41,7 @@ spec fn Step.names_group<G: Key + Owned, M: Owned>(self, key: G) -> Bool {
     :transfer(batch) => any transfer in batch { transfer.to == key }
     :split(group, _, into, _) | :merge(group, into, _) | :remove_group(group, :send_to(into)) =>
       key == group or key == into
-    :remove_group(group, _) => key == group
+    :remove_group(group, _) | :clear_group(group) => key == group
     :remove(_) | :swap(_, _) => false
   }
 }

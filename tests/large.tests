@@ -72,6 +72,7 @@ test "a revision doesn't visit a large group that it doesn't touch, even to find
   files.add_group(1, members: [-1])
   for _ in 0..size / 4 {
     expect files.revise([:remove(-1), :add(-1, 1, :last)]) == []
+    expect files.revise([:clear_group(1), :add(-1, 1, :last)]) == []
     expect files.revise([:add(7, 1, :last)]) fails :bad_step(1, :member_exists(7))
     expect files.revise([:add_group(0, Limits {}, [])]) fails :bad_step(1, :group_exists(0))
     expect files.revise([:move(-1, 1, :after(7))]) fails :bad_step(1, :no_such_spot(1, :after(7)))

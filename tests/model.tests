@@ -135,6 +135,7 @@ fn Model.ignoring_limits(self, step: Step) -> Model? {
       gone = next.columns.remove(try @find(key))
       if removal is :refuse and not gone.members.is_empty() { return none }
     }
+    :clear_group(key) => next.columns[try @find(key)].members = []
     :swap(a, b) => {
       if not (@everyone().has(a) and @everyone().has(b)) { return none }
       for edit column in next.columns {
@@ -236,6 +237,7 @@ fn Model.faults(self, step: Step) -> List<Fault> {
     :remove_group(key, :hand_back) => @group_faults(key)
     :remove_group(key, :refuse) =>
       @group_faults(key) + fault_if(not @held_by(key).is_empty(), :not_empty(key))
+    :clear_group(key) => @group_faults(key, leaving: @held_by(key))
   }
 }
 
@@ -252,6 +254,7 @@ fn apply(edit real: Roster<Int, Int>, step: Step) {
     :split(key, spot, into, limits) => real.split(key, spot, into, limits)
     :merge(key, into, spot) => real.merge(key, into, spot)
     :remove_group(key, removal) => real.remove_group(key, removal)
+    :clear_group(key) => real.clear_group(key)
   }
 }
 
@@ -336,7 +339,7 @@ fn draw_step(edit rng: random.Rng, model: Model) -> Step {
   member = rng.below(member_keys)
   spot = draw_spot(edit rng, model, group)
   other = rng.below(group_keys)
-  match rng.below(22) {
+  match rng.below(23) {
     0..=1 => :add_group(group, draw_limits(edit rng), draw_members(edit rng))
     2 => :set_limits(group, draw_limits(edit rng))
     3..=6 => :add(member, group, spot)
@@ -348,6 +351,7 @@ fn draw_step(edit rng: random.Rng, model: Model) -> Step {
     18 => :merge(other, group, spot)
     19 => :remove_group(group, :send_to(other))
     20 => :remove_group(group, if rng.below(2) == 0 { :refuse } else { :hand_back })
+    21 => :clear_group(group)
     else => :swap(member, rng.below(member_keys))
   }
 }

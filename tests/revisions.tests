@@ -218,3 +218,40 @@ test "a merge, a split and a batch can be steps" {
   ]) == "bob (red, bench), cat (red, spare), dan (blue, red), eve (blue, red), fay (bench, spare)"
   expect picture_of(teams) == "red: dan eve ann; bench: bob; spare: fay cat"
 }
+
+fn three_columns() -> Teams {
+  var board = Teams.new()
+  board.add_group("todo", members: ["a", "b", "c"])
+  board.add_group("done", Limits { max: 3 }, ["f", "d", "e"])
+  board.add_group("later", members: ["g"])
+  board
+}
+
+test "those whom a step clears are reported, unless they come back to the same group" {
+  var board = three_columns()
+  expect revised(edit board, [
+    :move("a", "done", :last),
+    :clear_group("done"),
+    :add("e", "done", :last),
+    :add("d", "todo", :first),
+  ]) == "a (todo, none), f (done, none), d (done, todo)"
+  expect picture_of(board) == "todo: d b c; done: e; later: g"
+  expect board.limits("done") == Limits { max: 3 }
+}
+
+test "a member that a step cleared is gone, and a group that's gone can't be cleared" {
+  var board = three_columns()
+  expect words_of(() => board.revise([:clear_group("done"), :move("d", "todo", :last)]))
+    == "step 2: d isn't a member"
+  expect words_of(() => board.revise([:merge("later", "todo", :last), :clear_group("later")]))
+    == "step 2: there's no group later"
+  expect picture_of(board) == "todo: a b c; done: f d e; later: g"
+}
+
+test "a step can clear a group with a minimum, if the group ends within its limits" {
+  clear: Step<Text, Text> = :clear_group("blue")
+  expect refusal_of([clear]) == "blue would hold 0, and its minimum is 1"
+  expect report_of([clear, :add("eve", "blue", :last)]) == "dan (blue, none)"
+  expect report_of([clear, :set_limits("blue", Limits {})]) == "dan (blue, none), eve (blue, none)"
+  expect report_of([clear, :remove_group("blue", :refuse)]) == "dan (blue, none), eve (blue, none)"
+}
