@@ -59,6 +59,22 @@ pub fn an_empty_transfer_is_accepted(edit board: Board) {
   board.transfer([])
 }
 
+// Clearing a group never removes or moves anyone outside it, or leaves one of its keys taken.
+pub fn clearing_frees_only_its_own_members(edit board: Board, group: Text) -> List<Text> {
+  claim every member: Text {
+    (old board).owner(member) == group
+      or (board.owner(member) == (old board).owner(member)
+        and board.position(member) == (old board).position(member))
+  }
+
+  claim if succeeds {
+    board.are_new(result)
+      and every member: Text { result.has(member) == ((old board).owner(member) == group) }
+  }
+
+  board.clear_group(group)
+}
+
 // A revision's own claims are about any roster that its steps lead to. This shows that there is
 // one, by comparing it with the ordinary calls, made one by one on a copy that has no limits.
 pub fn a_revision_does_what_its_steps_would(
