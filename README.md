@@ -28,7 +28,7 @@ fn main() {
 
 A key can be anything that a Map's can, if it owns its data and can be copied. demo/main.stet is a longer example, a kanban board.
 
-A program that imports this package can use `must only panic explicitly`, but not `must not panic`. The stricter line covers the package's code too, and there `stet prove` rejects `try_revision`, and every change except `swap` and `set_limits`, for unproved guards inside the package.
+A program that imports this package can use `must only panic explicitly`, but not `must not panic`. The stricter line covers the package's code too, and there `stet prove` rejects `try_revision`, and every change except `swap`, `set_limits` and `clear_group`, for unproved guards inside the package.
 
 ## Calls
 | Lookup | What it returns |
@@ -85,7 +85,7 @@ fn main() {
 }
 ```
 
-A `Step` has a case for each of the twelve other changes, with the same name and arguments. A case has no defaults, so write out `:last`, `Limits {}`, `[]` or `:refuse`. Steps happen in order, each on the roster as the earlier ones left it, and each does what that change does alone. No limit is checked until the last is done. Then every group that's left has to be within the limits that it has at the end.
+A `Step` has a case for each of the twelve other changes, with the same name and arguments. A case has no defaults, so write out `:last`, `Limits {}`, `[]` or `:refuse`. Steps happen in order, each on the roster as the earlier ones left it, and each does what that change does alone. No limit is checked until the last is done. Then every group that's left has to be within the limits that it has at the end. So a revision can clear a group that has a minimum, and then refill it.
 
 `revise` returns an `OwnerChange { member, from, to }` for each member whose group's key at the end differs from the one at the start. A newcomer has no `from`, and one who left has no `to`. Those who were members at the start come first, in the order that they had, and newcomers follow in the order that they end in. In both, older groups go first.
 
@@ -112,12 +112,13 @@ A group frees memory as it shrinks. The lookup tables keep room for the most mem
 - A batch, by `transfer` or `move_all`, is accepted exactly when its members, groups and spots exist, no member moves twice, and every group would end within its limits. Each member that it moves is then in the group that it was sent to, and no other changes group. The groups and their limits stay as they were. An empty `transfer` names no group, and is always accepted.
 - `move_all` is never accepted with a group or a spot that doesn't exist, however few members it's given. With no members, it's accepted exactly when both exist, even if the group is full, and changes nothing. If the group is missing, its refusal is `no_such_group`, whatever the spot is.
 - A batch puts each member at the spot that it asked for. Members that go to the same spot keep their relative order, with those from an older group first, and those that stay keep theirs. The order of every two members of a group is proved, even where several spots share a gap.
+- `clear_group` is accepted exactly when the group exists and its minimum is 0. Those whom it hands back are exactly those who left, in the order that they had, and their keys are free again. The group stays, empty, with the same limits and place, and no other group changes.
 - Each of the other changes is accepted exactly when it should be, puts members at just the places described above, and leaves the other groups alone.
 - A revision happens in full or not at all. It's accepted exactly when the ordinary calls could make its steps in order on a roster with no limits, and every group would then be within the limits that it ends with. The groups, their order and their members are then just what those calls would leave. Each group has the limits that a step last gave it, or else its old ones.
 - A refused revision names the first step that can't be made, with a refusal that's true at that point and isn't about a size. If every step can be made, it gives one true size refusal for each group that would end outside its limits, oldest first.
 - A report lists exactly those whose group differs afterward, once each, with the right two groups, and in the order described above. Trying a revision gives the same report or refusal as making it.
 - If you leave an argument out, a spot is `:last`, a new group has no limits, `add_group` makes an empty one, and `remove_group` refuses one that has members.
-- Nobody leaves the roster except the member that's given to `remove`, and those that `remove_group` hands back, whether that's called alone or is a step.
+- Nobody leaves the roster except the member that's given to `remove`, and those that `remove_group` or `clear_group` hands back, whether that's called alone or is a step.
 - Every call ends, and none panics, with the one exception below.
 
 ### Where the proofs stop
@@ -130,6 +131,6 @@ A group frees memory as it shrinks. The lookup tables keep room for the most mem
 - The words in which a refusal prints.
 - Which `must` line an importing program can use. That was tried by hand, for each call, with Text keys.
 - That a group frees memory as it shrinks.
-- Speed. Tests on 200,000 members would run out of time if a batch took quadratic time, if a constant-time call visited its group, or if a change or a revision visited groups that it doesn't touch. A script moves a million members, and checks where they end but not how long that takes. Another allows ten seconds for 10,000 small revisions beside 100,000 other groups, and ten for one revision of 200,000 steps.
+- Speed. Tests on 200,000 members would run out of time if a batch took quadratic time, if a constant-time call visited its group, or if a change or a revision visited groups that it doesn't touch. A script moves a million members, and checks where they end but not how long that takes. Another allows ten seconds for 10,000 small revisions beside 100,000 other groups, and ten for one revision of 200,000 steps. A third allows ten for clearing a million members, alone or as a step.
 
 The tests also compare random changes and revisions, and their answers, with a plain model that shares no logic with the package or its claims.
