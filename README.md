@@ -104,22 +104,35 @@ A revision, whether it's made, tried or refused, copies each group that it touch
 A group frees memory as it shrinks. The lookup tables keep room for the most members and groups that the roster has had at once.
 
 ## What's proved
+### Always
 - Every member appears exactly once, in the group that `owner` names, at the index that `position` gives.
-- Every group is always within its limits.
-- `groups()` lists each group once. A new group goes last, and no change reorders the others. `group_count()` is the size of that list, and `member_count()` is the total of what those groups hold.
+- Every group is within its limits.
+- `groups()` lists each group once. A new group goes last, even under an old key, and no change reorders the others. `group_count()` is the size of that list, and `member_count()` is the total of what those groups hold.
+- A member only leaves the roster if it's given to `remove`, or if its group is cleared or is removed with `:hand_back`. That goes for a revision's steps too.
 - A change that's refused changes nothing.
-- A refusal is true of the call and the roster. A key or a spot that it calls missing, taken or repeated is one that the call gave, and really is so. A size that it gives is the one that the group would have had, and breaks the limit that it quotes.
-- A batch, by `transfer` or `move_all`, is accepted exactly when its members, groups and spots exist, no member moves twice, and every group would end within its limits. Each member that it moves is then in the group that it was sent to, and no other changes group. The groups and their limits stay as they were. An empty `transfer` names no group, and is always accepted.
-- `move_all` is never accepted with a group or a spot that doesn't exist, however few members it's given. With no members, it's accepted exactly when both exist, even if the group is full, and changes nothing. If the group is missing, its refusal is `no_such_group`, whatever the spot is.
-- A batch puts each member at the spot that it asked for. Members that go to the same spot keep their relative order, with those from an older group first, and those that stay keep theirs. The order of every two members of a group is proved, even where several spots share a gap.
-- `clear_group` is accepted exactly when the group exists and its minimum is 0. Those whom it hands back are exactly those who left, in the order that they had, and their keys are free again. The group stays, empty, with the same limits and place, and no other group changes.
-- Each of the other changes is accepted exactly when it should be, puts members at just the places described above, and leaves the other groups alone.
-- A revision happens in full or not at all. It's accepted exactly when the ordinary calls could make its steps in order on a roster with no limits, and every group would then be within the limits that it ends with. The groups, their order and their members are then just what those calls would leave. Each group has the limits that a step last gave it, or else its old ones.
-- A refused revision names the first step that can't be made, with a refusal that's true at that point and isn't about a size. If every step can be made, it gives one true size refusal for each group that would end outside its limits, oldest first.
-- A report lists exactly those whose group differs afterward, once each, with the right two groups, and in the order described above. Trying a revision gives the same report or refusal as making it.
+- A refusal is true. If it says that a key or a spot is missing, taken or repeated, the call gave that key or spot, and it really is so. If it gives a size, the group would have had that size, which breaks the limit that it quotes.
 - If you leave an argument out, a spot is `:last`, a new group has no limits, `add_group` makes an empty one, and `remove_group` refuses one that has members.
-- Nobody leaves the roster except the member that's given to `remove`, and those that `remove_group` or `clear_group` hands back, whether that's called alone or is a step.
-- Every call ends, and none panics, with the one exception below.
+- Every call ends, and none panics until a roster has made about 2^63 groups.
+
+### Of a single change
+- It's accepted exactly when the groups, members and spots that it needs exist, its new keys are free and listed once, and every group would be within its limits. But a group can't be merged into itself or be its own fallback, and `:refuse` only removes an empty one.
+- It puts members at just the places described above, and leaves the other groups alone.
+- `clear_group` hands back exactly those who left, in the order that they had, and their keys are free again. The group stays, empty, with the same limits and place. So one with a minimum above 0 is refused.
+
+### Of a batch, by `transfer` or `move_all`
+- It's accepted exactly when its members, groups and spots exist, no member is listed twice, and every group would end within its limits.
+- Each member that it moves ends in the group and at the spot that it was sent to, and no other member changes group. No group is made or removed, and no limit changes.
+- Members that go to the same spot keep their relative order, with those from an older group first. Those that stay keep theirs.
+- Different spots can name the same gap, as `:first` and `:at(0)` do. The spots then decide who goes first, in the order that NOTES.md gives.
+- An empty `transfer` is always accepted.
+- `move_all` of no members changes nothing. It's accepted exactly when its group and spot exist, even if the group is full. A missing group is refused with `no_such_group`, whatever the spot is.
+
+### Of a revision
+- It happens in full or not at all. It's accepted exactly when its steps can be made in order with limits ignored, and every group then ends within its limits.
+- It leaves the groups, their order and their members just as the ordinary calls would, with limits ignored. Each group has the limits that a step last gave it, or else its old ones.
+- If a step can't be made, the refusal names the first such step, with a reason that's true at that point and isn't about limits. Otherwise a refusal lists just the groups that would end outside their limits, once each and oldest first.
+- Its report lists exactly those whose group has a different key afterward, including newcomers and those who left. Each is listed once, with its old and new group, in the order described above.
+- Trying it gives the same report or refusal as making it.
 
 ### Where the proofs stop
 - They're checked for keys that are Text. The code is the same for other keys, and the tests use Ints, a variant and a record too.
