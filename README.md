@@ -99,7 +99,9 @@ A `Step` has a case for each of the twelve other changes, with the same name and
 ## Speed
 `owner`, `members`, `limits` and adding at `:last` take constant time (amortized for adding). `groups` sorts the keys. The other calls take time in proportion to the groups that they touch, and a batch also sorts those. So to move many members of a large group, use one batch. With Text keys, one that moves a million members takes about a second. To cut a large group into many, work back from its end, since each split moves everyone behind the spot.
 
-A revision, whether it's made, tried or refused, copies each group that it touches once, makes its steps on the copies, and sorts those groups for its answer. It spends no time on the others. Touching a group of a million Text keys takes about a quarter of a second, so put many changes to a large group in one revision.
+A revision, whether it's made, tried or refused, copies each group that it touches once, makes its steps on the copies, and sorts those groups for its answer. It spends no time on the others. Touching a group of a million Text keys takes about a quarter of a second, so one revision of many steps is quicker than many revisions.
+
+Each step still costs what that change does alone, so 100,000 `:remove` steps in a group of a million take minutes. To remove many members, `move_all` them to a spare group, and remove that with `:hand_back`. As one revision, that takes about a second.
 
 A group frees memory as it shrinks. The lookup tables keep room for the most members and groups that the roster has had at once.
 
