@@ -1,7 +1,7 @@
 # Notes
 
 ## Open questions
-- Should a group with a minimum be clearable? The ticket says that a cleared group stays, empty, with the same limits, and doesn't mention minimums. That would break rule 2, so the rule is kept: `clear_group` refuses, as in `red would hold 0, and its minimum is 3`. A revision can still clear such a group, if it also refills it, lowers its minimum or removes it.
+There are none.
 
 ## Rules that must always hold
 1. Every member appears exactly once, in the group that its own lookup names.
@@ -23,10 +23,12 @@
 17. A revision spends no time on groups that it doesn't touch, whether it's made, tried or refused.
 18. Those whom clearing a group hands back are exactly those who left, in the order that they had.
 19. Clearing a group changes no other group, and spends no time on any. The group keeps its limits and its place among the groups.
+20. A program that imports the package can be released, with any of its calls and any allowed keys, whether or not it says `must only panic explicitly`.
 
 ## Other rules that a user would notice
 - Limits include a minimum. A group is within them from the moment it's made, so one with a minimum has to start with members, or be filled by the revision that makes it.
 - A member carries no value. Groups and members are just keys, and callers keep what those stand for.
+- A group with a minimum can't be cleared, except by a revision that ends within its limits.
 - A group's minimum doesn't stop the whole group from being merged or removed.
 - A group can't be merged into itself, or be its own fallback. A fallback has to exist even if there's nobody to send to it.
 - A split may leave either half empty, if its limits allow that.

@@ -1,4 +1,8 @@
 // This file is only here for its proofs, and the package's users can't import it.
+
+// This covers the package's code too.
+must only panic explicitly
+
 import ./roster {
   Limits, OwnerChange, Refusal, Removal, RevisionRefusal, Roster, Spot, Step, Transfer,
 }

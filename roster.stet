@@ -3,10 +3,11 @@
 //
 // G is the type of a group's key, and M is the type of a member's. Every call that edits a roster
 // either does all of its work, or fails with a Refusal and changes nothing.
+//
+// This module has no `must` line, since each importer's release would have to prove it again, for
+// its own keys. proved.stet has that line, and claims that no call panics.
 
 pub module
-
-must only panic explicitly
 
 part batches, revisions, order, refusals, steps
 part proofs/counts, proofs/drafts, proofs/lineups, proofs/parts, proofs/ranks, proofs/spots
