@@ -205,6 +205,20 @@ test "one bad transfer stops the whole batch" {
   expect picture_of(board) == "x:ab y:c z:d"
 }
 
+test "a batch to the end of a group keeps to the same order and limits as any other" {
+  var board = board_of("archive:xy p:abc q:de")
+  board.set_limits("archive", Limits { max: 5 })
+  board.move_all(["e", "c", "a"], "archive")
+  expect picture_of(board) == "archive:xyace p:b q:d"
+  expect words_of(() => board.transfer([go("b", "archive")]))
+    == "archive would hold 6, and its maximum is 5"
+  expect picture_of(board) == "archive:xyace p:b q:d"
+  board.transfer([go("x", "archive")])
+  expect picture_of(board) == "archive:yacex p:b q:d"
+  board.transfer([go("d", "archive"), go("y", "q")])
+  expect picture_of(board) == "archive:acexd p:b q:y"
+}
+
 fn after_split(spot: Spot<Text>) -> Text {
   var board = board_of("x:abc y:d")
   board.split("x", spot, "z")
