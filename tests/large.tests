@@ -1,6 +1,7 @@
 // These would run out of time if a call visited members or groups that it has no need to, and out
 // of memory if a group kept room for all that it ever held.
-import roster { Limits, Roster, Step, Transfer }
+import random
+import roster { Limits, Roster, Spot, Step, Transfer }
 import tasks
 
 const size = 200_000
@@ -52,6 +53,45 @@ test "changing a small group doesn't visit a large one" {
     files.remove(-1)
     expect files.position(-2) == 0 and files.remove_group(1, :hand_back) == [-2]
   }
+}
+
+// Groups 0 and 1 are large, and are only sent members at their ends. Groups 2 and 3 are small, and
+// may be sent one at any spot, even beside a member of a large group. There's no group 4.
+fn draw_transfer(edit rng: random.Rng, movers: [Int]) -> Transfer<Int, Int> {
+  member = rng.choice(movers) else panic("there's a choice")
+  to = rng.below(5)
+  anchor = rng.choice([member, size - 1, 2 * size - 1]) else panic("there's a choice")
+  spots: List<Spot<Int>> = [:first, :last, :at(rng.below(3)), :before(anchor), :after(anchor)]
+  Transfer { member, to, spot: if to < 2 { :last } else { spots[rng.below(spots.size)] } }
+}
+
+test "a batch that only adds to a group's end doesn't visit it, whatever else it does" {
+  var rng = random.new(1), files = Roster<Int, Int>.new(), archived = 0
+  files.add_group(0, members: numbers())
+  files.add_group(1, Limits { max: size + 100 }, numbers().map(n => size + n))
+  for round in 1..=size / 4 {
+    // The last of these isn't a member.
+    movers = List.filled_by(7, n => -7 * round - n)
+    files.add_group(2, members: movers[..3])
+    files.add_group(3, Limits { min: 2 }, movers[3..6])
+
+    batch = List.filled_by(1 + rng.below(3), _ => draw_transfer(edit rng, movers))
+    is_one_spot = rng.below(2) == 0
+    {
+      if is_one_spot {
+        files.move_all(batch.map(each => each.member), batch[0].to, batch[0].spot)
+      } else {
+        files.transfer(batch)
+      }
+
+      archived += batch.count(each => (if is_one_spot { batch[0].to } else { each.to }) == 0)
+    } catch _ {}
+
+    for small in [2, 3] { files.remove_group(small, :hand_back) }
+  }
+
+  expect archived > size / 40 and files.members(0)?.size == size + archived
+  expect files.members(1)?.size == size + 100
 }
 
 test "clearing a group doesn't visit the others, or the members that it once had" {
