@@ -24,6 +24,7 @@ There are none.
 18. Those whom clearing a group hands back are exactly those who left, in the order that they had.
 19. Clearing a group changes no other group, and spends no time on any. The group keeps its limits and its place among the groups.
 20. A program that imports the package can be released, with any of its calls and any allowed keys, whether or not it says `must only panic explicitly`.
+21. If a batch takes nobody out of a group, and only sends members to its `:last` spot, it spends no time on those who are already there, on average. That holds whatever it does to other groups, and if it's refused. It's judged, and places everyone, by the same rules as any other batch.
 
 ## Other rules that a user would notice
 - Limits include a minimum. A group is within them from the moment it's made, so one with a minimum has to start with members, or be filled by the revision that makes it.

@@ -101,18 +101,23 @@ pub fn Roster.move_all(edit self, members: [M], to: G, spot: Spot<M> = :last) fa
 }
 
 // A batch, by member and by group. `arrivals` has each group that's touched, even if its members
-// only leave.
+// only leave. `rearranged` has those that a member leaves, or joins at a spot other than `:last`.
 type Plan<G: Key + Owned, M: Key + Owned> {
   transfers: Map<M, Transfer<G, M>>,
   arrivals: Map<G, List<M>>,
+  rearranged: Set<G>,
 }
+
+// A group's members after a batch. If it isn't rearranged, this only has those who go behind its
+// present members, so that a batch spends no time on those.
+type Lineup<M: Owned> = whole(List<M>) | tail(List<M>)
 
 fn Roster.plan(self, batch: [Transfer<G, M>]) -> Plan<G, M> {
   claim succeeds == @has_keys_for(batch)
   claim if fails refusal { @is_bad_batch(refusal, batch) }
   claim if succeeds { @is_plan_for(result, batch) }
 
-  var transfers = Map<M, Transfer<G, M>>(), arrivals = Map<G, List<M>>()
+  var transfers = Map<M, Transfer<G, M>>(), arrivals = Map<G, List<M>>(), rearranged = Set<G>()
   for at, transfer in batch {
     invariant @has_keys_for(batch[..at])
     invariant every key: G {
@@ -120,6 +125,7 @@ fn Roster.plan(self, batch: [Transfer<G, M>]) -> Plan<G, M> {
     }
 
     invariant is_index_of(transfers, batch[..at]) and @are_arrivals(arrivals, transfers)
+    invariant @are_rearranged(rearranged, transfers)
 
     member = transfer.member
     from = @owners.get(member) else fail Refusal<G, M>.no_such_member(member)
@@ -129,62 +135,80 @@ fn Roster.plan(self, batch: [Transfer<G, M>]) -> Plan<G, M> {
     transfers[member] = transfer
     arrivals.get_or_insert(transfer.to, []).push(member)
     if not arrivals.has(from) { arrivals[from] = [] }
+    rearranged.add(from)
+    if transfer.spot is not :last { rearranged.add(transfer.to) }
   }
 
-  Plan { transfers, arrivals }
+  Plan { transfers, arrivals, rearranged }
 }
 
 // Returns the new lineup of each group that the batch touches, if all are within their limits.
-fn Roster.line_up_all(self, batch: [Transfer<G, M>], plan: Plan<G, M>) -> Map<G, List<M>> {
+fn Roster.line_up_all(self, batch: [Transfer<G, M>], plan: Plan<G, M>) -> Map<G, Lineup<M>> {
   proved require @has_keys_for(batch), @is_plan_for(plan, batch)
   claim succeeds == @can_transfer(batch)
   claim if fails refusal { @is_bad_batch(refusal, batch) }
   claim if succeeds { @are_lineups(result, plan.transfers) }
   claim if succeeds {
-    every _, lineup in result { @is_in_order(batch, lineup) }
+    every key, lineup in result { @is_in_order(batch, @lined_up(key, lineup)) }
   }
 
-  positions = @positions(named_members(batch))
+  positions = @positions(@named_members(batch))
   proof staying_is_counted(self, batch, plan)
 
-  var lineups = Map<G, List<M>>()
+  var lineups = Map<G, Lineup<M>>()
   for key, arrivals in plan.arrivals {
     invariant every other: G {
       lineups.has(other) == (plan.arrivals.has(other) and not _rest.has(other))
     }
 
     invariant every other, done in lineups {
-      @is_lineup(other, plan.transfers, done) and @groups[other].limits.allows(done.size)
+      @is_lineup(other, plan.transfers, @lined_up(other, done))
+        and @groups[other].limits.allows(@lined_up(other, done).size)
     }
 
-    invariant every other, done in lineups { done.size == @size_after(other, batch) }
+    invariant every other, done in lineups {
+      @lined_up(other, done).size == @size_after(other, batch)
+    }
+
     invariant every transfer in batch {
       not lineups.has(transfer.to)
         or @has_spot(transfer.to, transfer.spot, @staying(transfer.to, batch))
     }
 
     // Each lineup is put in order by itself, since a spot only concerns its own group.
-    invariant every _, done in lineups { @is_in_order(batch, done) }
+    invariant every other, done in lineups { @is_in_order(batch, @lined_up(other, done)) }
 
-    lineup = @line_up(key, arrivals, plan.transfers, positions, proof_only(batch))
-    check_size<G, M>(key, @groups[key].limits, lineup.size)
-    lineups[key] = lineup
+    if plan.rearranged.has(key) {
+      members = @line_up(key, arrivals, plan.transfers, positions, proof_only(batch))
+      check_size<G, M>(key, @groups[key].limits, members.size)
+      lineups[key] = :whole(members)
+    } else {
+      tail = @in_sequence(arrivals, positions)
+      proof tail_completes_lineup(self, key, batch, plan, tail)
+      @check_growth(key, tail.size)
+      lineups[key] = :tail(tail)
+    }
   }
 
   lineups
 }
 
-// Returns the members that move, and those that a spot is beside.
-fn named_members<G: Owned, M: Key + Copy + Owned>(batch: [Transfer<G, M>]) -> Set<M> {
+// Returns the members that move, and those that a spot is beside. A spot beside a member of another
+// group will be refused, so there's no need to search that group.
+fn Roster.named_members(self, batch: [Transfer<G, M>]) -> Set<M> {
   claim every transfer in batch {
     result.has(transfer.member)
-      and if transfer.spot is :before(anchor) | :after(anchor) { result.has(anchor) }
+      and if transfer.spot is :before(anchor) | :after(anchor) {
+        result.has(anchor) or @owners.get(anchor) != transfer.to
+      }
   }
 
   var named = Set<M>()
   for transfer in batch {
     named.add(transfer.member)
-    if transfer.spot is :before(anchor) | :after(anchor) { named.add(anchor) }
+    if transfer.spot is :before(anchor) | :after(anchor) and @owners.get(anchor) == transfer.to {
+      named.add(anchor)
+    }
   }
 
   named
@@ -218,6 +242,21 @@ fn Roster.positions(self, wanted: Set<M>) -> Map<M, Int> {
   positions
 }
 
+// Puts members in the order that they have now, with those from an older group first.
+fn Roster.in_sequence(self, members: [M], positions: Map<M, Int>) -> List<M> {
+  proved require @are_positions(positions), every member in members { positions.has(member) }
+  claim is_permutation(result, members)
+  claim every i, later in result {
+    every j in 0..i { not @comes_before(later, result[j]) }
+  }
+
+  var origins = members.map(member => (member, @groups[@owners[member]].serial, positions[member]))
+  spec unsorted = origins
+  origins.sort_by(((_, serial, position)) => (serial, position))
+  proof permutation_map(origins, unsorted, origin => origin.0)
+  origins.map(origin => origin.0)
+}
+
 // A rank orders a group's members and spots from front to back. It's a position in the group as it
 // was before the batch, and then one of these sides of it.
 type Rank = (Int, Int)
@@ -242,7 +281,7 @@ fn Roster.line_up(
   proved require @groups.has(key), arrives_once(arrivals, key, transfers), @are_positions(positions)
   proved require is_index_of(transfers, batch)
   proved require every member in arrivals {
-    positions.has(member) and @can_rank(transfers[member].spot, positions)
+    positions.has(member) and @can_rank(key, transfers[member].spot, positions)
   }
 
   spec staying_count = @held_by(key).count(member => not transfers.has(member))
@@ -304,7 +343,7 @@ fn Roster.line_up(
 
 // Returns none if the group has no such spot. `staying` has the positions of those that don't move.
 fn Roster.rank(self, key: G, spot: Spot<M>, staying: [Int], positions: Map<M, Int>) -> Rank? {
-  proved require @groups.has(key), @can_rank(spot, positions)
+  proved require @groups.has(key), @can_rank(key, spot, positions)
   claim (result is not none) == @has_spot(key, spot, staying.size)
 
   end = @groups[key].members.size
@@ -320,7 +359,7 @@ fn Roster.rank(self, key: G, spot: Spot<M>, staying: [Int], positions: Map<M, In
 }
 
 // This is the only part of a batch that edits the roster, and it can't fail.
-fn Roster.store(edit self, transfers: Map<M, Transfer<G, M>>, take lineups: Map<G, List<M>>) {
+fn Roster.store(edit self, transfers: Map<M, Transfer<G, M>>, take lineups: Map<G, Lineup<M>>) {
   proved require @are_lineups(lineups, transfers)
   claim @has_stored(old self, transfers, old lineups)
   claim @has_limits_of(old self) and @keeps_group_order_of(old self)
@@ -331,13 +370,14 @@ fn Roster.store(edit self, transfers: Map<M, Transfer<G, M>>, take lineups: Map<
 
 fn store_lineups<G: Key + Owned, M: Owned>(
   edit groups: Map<G, Group<M>>,
-  take lineups: Map<G, List<M>>,
+  take lineups: Map<G, Lineup<M>>,
 ) {
   proved require every key, _ in lineups { groups.has(key) }
   claim every key: G {
-    if (old lineups).get(key) is some(members) {
+    if (old lineups).get(key) is some(lineup) {
       (old groups).get(key) is some(was)
-        and identical(groups.get(key), some(Group { ..was, members }))
+        and groups.get(key) is some(now)
+        and now.has_lineup(lineup, was)
     } else {
       identical(groups.get(key), (old groups).get(key))
     }
@@ -345,15 +385,19 @@ fn store_lineups<G: Key + Owned, M: Owned>(
 
   for key, edit lineup in lineups {
     invariant every other: G {
-      if (old lineups).get(other) is some(members) and not _rest.has(other) {
+      if (old lineups).get(other) is some(done) and not _rest.has(other) {
         (old groups).get(other) is some(was)
-          and identical(groups.get(other), some(Group { ..was, members }))
+          and groups.get(other) is some(now)
+          and now.has_lineup(done, was)
       } else {
         identical(groups.get(other), (old groups).get(other))
       }
     }
 
-    groups[key].members = lineup.take()
+    match edit lineup {
+      :whole(members) => groups[key].members = members.take()
+      :tail(members) => groups[key].members.append(members.take())
+    }
   }
 }
 

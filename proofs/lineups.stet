@@ -7,10 +7,10 @@ spec fn Roster.are_positions(self, positions: Map<M, Int>) -> Bool {
   every member, at in positions { @position(member) == at }
 }
 
-// Whether the position is known of any member that a spot is beside.
-spec fn Roster.can_rank(self, spot: Spot<M>, positions: Map<M, Int>) -> Bool {
+// Whether the position is known of any member of the group that a spot is beside.
+spec fn Roster.can_rank(self, key: G, spot: Spot<M>, positions: Map<M, Int>) -> Bool {
   if spot is :before(anchor) | :after(anchor) {
-    positions.has(anchor) or not @owners.has(anchor)
+    positions.has(anchor) or @owners.get(anchor) != key
   } else {
     true
   }
@@ -19,6 +19,7 @@ spec fn Roster.can_rank(self, spot: Spot<M>, positions: Map<M, Int>) -> Bool {
 spec fn Roster.is_plan_for(self, plan: Plan<G, M>, batch: [Transfer<G, M>]) -> Bool {
   is_index_of(plan.transfers, batch)
     and @are_arrivals(plan.arrivals, plan.transfers)
+    and @are_rearranged(plan.rearranged, plan.transfers)
     and every key: G {
       (plan.arrivals.get(key)?.size else 0) == batch.count(transfer => transfer.to == key)
     }
@@ -47,6 +48,15 @@ spec fn Roster.are_arrivals(
     }
 }
 
+// Whether the other groups lose nobody, and only gain members at their ends.
+spec fn Roster.are_rearranged(self, keys: Set<G>, transfers: Map<M, Transfer<G, M>>) -> Bool {
+  every member, transfer in transfers {
+    @owners.get(member) is some(from)
+      and keys.has(from)
+      and (transfer.spot is :last or keys.has(transfer.to))
+  }
+}
+
 spec fn arrives_once<G: Key + Owned, M: Key + Owned>(
   arrivals: [M],
   key: G,
@@ -55,6 +65,22 @@ spec fn arrives_once<G: Key + Owned, M: Key + Owned>(
   every member: M {
     arrivals.count_of(member) == Int(transfers.get(member) is some(transfer) and transfer.to == key)
   }
+}
+
+// All that a group will hold, once its lineup is stored.
+spec fn Roster.lined_up(self, key: G, lineup: Lineup<M>) -> [M] { lineup.applied_to(@held_by(key)) }
+
+spec fn Lineup.applied_to(self, held: [M]) -> [M] {
+  match self {
+    :whole(members) => members
+    :tail(members) => held + members
+  }
+}
+
+spec fn Group.has_lineup(self, lineup: Lineup<M>, was: Group<M>) -> Bool {
+  identical(@members, lineup.applied_to(was.members))
+    and @serial == was.serial
+    and @limits == was.limits
 }
 
 // Whether a lineup has each of the group's future members once, and nobody else.
@@ -72,7 +98,7 @@ spec fn Roster.is_lineup(self, key: G, transfers: Map<M, Transfer<G, M>>, lineup
 // Whether each group that's touched has a lineup, which is within its limits.
 spec fn Roster.are_lineups(
   self,
-  lineups: Map<G, List<M>>,
+  lineups: Map<G, Lineup<M>>,
   transfers: Map<M, Transfer<G, M>>,
 ) -> Bool {
   (every member, transfer in transfers {
@@ -80,8 +106,8 @@ spec fn Roster.are_lineups(
   })
     and every key, lineup in lineups {
       @groups.get(key) is some(group)
-        and group.limits.allows(lineup.size)
-        and @is_lineup(key, transfers, lineup)
+        and group.limits.allows(@lined_up(key, lineup).size)
+        and @is_lineup(key, transfers, @lined_up(key, lineup))
     }
 }
 
@@ -94,11 +120,11 @@ spec fn Roster.has_stored(
   self,
   before: Roster<G, M>,
   transfers: Map<M, Transfer<G, M>>,
-  lineups: Map<G, List<M>>,
+  lineups: Map<G, Lineup<M>>,
 ) -> Bool {
   (every member: M { @owner(member) == before.owner_after(member, transfers) }) and every key: G {
     if lineups.get(key) is some(lineup) {
-      @held_by(key) == lineup
+      @held_by(key) == before.lined_up(key, lineup)
     } else {
       identical(@groups.get(key), before.groups.get(key))
     }
@@ -127,6 +153,29 @@ proof fn staying_is_counted<G: Key + Copy + Owned, M: Key + Copy + Owned>(
   claim every key: G {
     plan.arrivals.has(key) or roster.staying(key, batch) == roster.held_by(key).size
   }
+}
+
+// A group that isn't rearranged has its own members first, and then its arrivals in sequence.
+proof fn tail_completes_lineup<G: Key + Copy + Owned, M: Key + Copy + Owned>(
+  roster: Roster<G, M>,
+  key: G,
+  batch: [Transfer<G, M>],
+  plan: Plan<G, M>,
+  tail: [M],
+) {
+  require roster.is_plan_for(plan, batch), not plan.rearranged.has(key)
+  require plan.arrivals.get(key) is some(arrivals) and is_permutation(tail, arrivals)
+  require every i, later in tail {
+    every j in 0..i { not roster.comes_before(later, tail[j]) }
+  }
+
+  spec members = roster.held_by(key) + tail
+  claim roster.is_lineup(key, plan.transfers, members) and roster.is_in_order(batch, members)
+  claim members.size == roster.size_after(key, batch)
+  claim every transfer in batch { transfer.to != key or transfer.spot is :last }
+
+  index_agrees(plan.transfers, batch)
+  lookups_agree(roster, key)
 }
 
 proof fn index_agrees<G: Key + Owned, M: Key + Copy + Owned>(

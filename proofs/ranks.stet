@@ -198,10 +198,10 @@ proof fn all_are_in_place<G: Key + Copy + Owned, M: Key + Copy + Owned>(
   after: Roster<G, M>,
   batch: [Transfer<G, M>],
   transfers: Map<M, Transfer<G, M>>,
-  lineups: Map<G, List<M>>,
+  lineups: Map<G, Lineup<M>>,
 ) {
   require is_index_of(transfers, batch), before.are_lineups(lineups, transfers)
-  require every _, lineup in lineups { before.is_in_order(batch, lineup) }
+  require every key, lineup in lineups { before.is_in_order(batch, before.lined_up(key, lineup)) }
   require every transfer in batch {
     before.has_spot(transfer.to, transfer.spot, before.staying(transfer.to, batch))
   }
