@@ -457,3 +457,70 @@ test "no group keeps room for many more members than it holds" (seed: u32) {
     expect sim.bytes_allocated(() => group.members.reserve(too_much)) > 0
   }
 }
+
+// Returns steps by which any share of the members or of the groups leave, in any one way. Group 0
+// always stays.
+fn draw_departures(edit rng: random.Rng, files: Roster<Int, Int>) -> List<Step<Int, Int>> {
+  var groups = files.groups().filter(group => group != 0)
+  rng.shuffle(edit groups)
+  groups.truncate(groups.size - (groups.size >> rng.below(10)))
+  members = groups.flat_map(group => copy (files.members(group) else panic("it's listed")))
+  match rng.below(6) {
+    0 => members.map(member => Step<Int, Int>.remove(member))
+    1 => groups.map(group => Step<Int, Int>.clear_group(group))
+    2 => groups.map(group => Step<Int, Int>.remove_group(group, :hand_back))
+    3 => groups.map(group => Step<Int, Int>.remove_group(group, :send_to(0))) + [:clear_group(0)]
+    4 => groups.map(group => Step<Int, Int>.merge(group, 0, :last)) + [:clear_group(0)]
+    else => members.map(member => Step<Int, Int>.remove(member))
+      + groups.map(group => Step<Int, Int>.remove_group(group, :refuse))
+  }
+}
+
+fn depart_alone(edit files: Roster<Int, Int>, step: Step<Int, Int>) {
+  match step {
+    :remove(member) => files.remove(member)
+    :clear_group(group) => files.clear_group(group)
+    :remove_group(group, removal) => files.remove_group(group, removal)
+    :merge(group, into, spot) => files.merge(group, into, spot)
+    else => panic("nobody leaves by this step")
+  }
+}
+
+// Returns a roster that holds the same, and has never held more.
+fn rebuilt(files: Roster<Int, Int>) -> Roster<Int, Int> {
+  var fresh = Roster<Int, Int>.new()
+  for group in files.groups() {
+    fresh.add_group(group, members: files.members(group) else panic("it's listed"))
+  }
+
+  fresh
+}
+
+fn bytes_of_copy(files: Roster<Int, Int>) -> Int {
+  var copies = List<Roster<Int, Int>>()
+  bytes = sim.bytes_allocated(() => copies.push(files))
+  expect copies.size == 1
+  bytes
+}
+
+test "a roster and its copy take memory for what it holds, however the others left" (seed: u32) {
+  var rng = random.new(seed), files = Roster<Int, Int>.new()
+  files.add_group(0)
+  for round in 0..3 {
+    if round == 0 or rng.below(3) == 0 {
+      for n in 1..=500 { files.add_group(500 * round + n, members: [500 * round + n]) }
+    }
+
+    steps = draw_departures(edit rng, files)
+    if rng.below(2) == 0 {
+      files.revise(steps)
+    } else {
+      for step in steps { depart_alone(edit files, step) }
+    }
+
+    expect bytes_of_copy(files) <= 4 * bytes_of_copy(rebuilt(files)) + 2_000
+  }
+
+  expect sim.bytes_allocated(() => files.owners.reserve(8 * files.member_count() + 128)) > 0
+  expect sim.bytes_allocated(() => files.groups.reserve(8 * files.group_count() + 128)) > 0
+}
