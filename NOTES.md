@@ -15,7 +15,7 @@ There are none.
 9. `groups()` lists each group once, oldest first, and the two counts match what the groups hold.
 10. Only `set_limits`, alone or as a step, changes a group's limits. A group that's made again under an old key is a new one, with its own.
 11. No call panics, whatever it's given, until a roster has made about 2^63 groups.
-12. A group's memory is in proportion to what it holds now, however large it once was.
+12. The memory of a roster, of a copy and of each group is in proportion to what it holds now, however the others left. Freeing room may take time now and then, which averages out to a constant for each member or group that has left. That's the one exception to rules 17 and 19.
 13. `move_all` is never accepted with a group or a spot that doesn't exist, however few members it's given.
 14. A revision happens in full or not at all. It's accepted exactly when its steps can be made in order with limits ignored, and every group then ends within its limits.
 15. A revision's report lists exactly those whose group differs afterward.

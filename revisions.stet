@@ -403,8 +403,12 @@ fn Roster.store_draft(edit self, take draft: Draft<G, M>, report: [OwnerChange<G
 
   Draft { roster, limits } = take draft
   Roster { groups, next_serial, .. } = take roster
+  group_count = @groups.size
+  member_count = @owners.size
   store_groups(edit @groups, groups, limits)
   store_changes(edit @owners, report)
+  free_table_room(edit @groups, edit @groups_peak, shrunk_from: group_count)
+  free_table_room(edit @owners, edit @owners_peak, shrunk_from: member_count)
   @next_serial = next_serial
 }
 

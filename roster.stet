@@ -67,10 +67,13 @@ Refusal<G: Shown + Owned, M: Shown + Owned> is Shown {
 // `peak` is the largest size that it has shrunk from since it last freed its spare room.
 type Group<M: Owned> { serial: Int, limits: Limits, members: List<M>, peak: Size = 0 }
 
+// `groups_peak` and `owners_peak` are to those tables what a group's `peak` is to its list.
 pub type Roster<G: Key + Copy + Owned, M: Key + Copy + Owned> {
   groups: Map<G, Group<M>>,
   owners: Map<M, G>,
   next_serial: Int,
+  groups_peak: Size = 0,
+  owners_peak: Size = 0,
 }
   // A member appears once in the group that its lookup names, and in no other.
   claim every key, group in @groups {
@@ -240,7 +243,9 @@ pub fn Roster.remove(edit self, member: M) -> ignorable G fails Refusal<G, M> {
   @check_growth(group, -1)
 
   @groups[group].remove(at)
+  size = @owners.size
   @owners.swap_remove(member)
+  free_table_room(edit @owners, edit @owners_peak, shrunk_from: size)
   group
 }
 
@@ -394,7 +399,7 @@ pub fn Roster.merge(edit self, group: G, into: G, spot: Spot<M> = :last) fails R
   if group == into { fail Refusal<G, M>.into_itself(group) }
   at = @find_room(into, count, spot)
 
-  members = take_group(edit @groups, group)
+  members = take_group(edit @groups, edit @groups_peak, group)
   set_owner(edit @owners, members, into)
   @groups[into].members.replace_range(at, at, members)
 }
@@ -438,8 +443,8 @@ pub fn Roster.remove_group(edit self, group: G, removal: Removal<G> = :refuse) -
   match removal {
     :refuse if not is_empty => fail Refusal<G, M>.not_empty(group)
     :refuse | :hand_back => {
-      members = take_group(edit @groups, group)
-      clear_owner(edit @owners, members)
+      members = take_group(edit @groups, edit @groups_peak, group)
+      clear_owner(edit @owners, edit @owners_peak, members)
       members
     }
     :send_to(fallback) => {
@@ -467,7 +472,7 @@ pub fn Roster.clear_group(edit self, group: G) -> ignorable List<M> fails Refusa
   check_size<G, M>(group, @group(group).limits, 0)
 
   members = @groups[group].split_off(0)
-  clear_owner(edit @owners, members)
+  clear_owner(edit @owners, edit @owners_peak, members)
   members
 }
 
@@ -611,7 +616,7 @@ fn set_owner<G: Copy + Owned, M: Key + Copy + Owned>(
   }
 }
 
-fn clear_owner<G: Owned, M: Key + Owned>(edit owners: Map<M, G>, members: [M]) {
+fn clear_owner<G: Owned, M: Key + Owned>(edit owners: Map<M, G>, edit peak: Size, members: [M]) {
   claim every member: M {
     if members.has(member) {
       not owners.has(member)
@@ -620,15 +625,43 @@ fn clear_owner<G: Owned, M: Key + Owned>(edit owners: Map<M, G>, members: [M]) {
     }
   }
 
+  size = owners.size
   for member in members { _ = owners.swap_remove(member) }
+  free_table_room(edit owners, edit peak, shrunk_from: size)
 }
 
 // Removes a group that's known to exist, and returns its members.
-fn take_group<G: Key + Owned, M: Owned>(edit groups: Map<G, Group<M>>, key: G) -> List<M> {
+fn take_group<G: Key + Owned, M: Owned>(
+  edit groups: Map<G, Group<M>>,
+  edit peak: Size,
+  key: G,
+) -> List<M> {
   proved require groups.has(key)
 
+  size = groups.size
   group = groups.swap_remove(key) else never
+  free_table_room(edit groups, edit peak, shrunk_from: size)
   group.members
+}
+
+// A table that has held no more than this keeps its room, or a key that came and went in a nearly
+// empty roster would rebuild it each time.
+const small_table_size = 32
+
+// A map keeps its room as it shrinks, and so does each copy of it. Freeing that means hashing every
+// key again, so this waits until three quarters of them have left.
+fn free_table_room<K: Key + Owned, V: Owned>(
+  edit table: Map<K, V>,
+  edit peak: Size,
+  shrunk_from: Size,
+) {
+  claim identical(table, old table)
+
+  peak = max(peak, shrunk_from)
+  if peak > small_table_size and table.size <= peak / 4 {
+    table.shrink_to_fit()
+    peak = table.size
+  }
 }
 
 // The claims above are written in terms of these definitions, which are never compiled.
