@@ -178,6 +178,14 @@ fn Roster.line_up_all(self, batch: [Transfer<G, M>], plan: Plan<G, M>) -> Map<G,
     // Each lineup is put in order by itself, since a spot only concerns its own group.
     invariant every other, done in lineups { @is_in_order(batch, @lined_up(other, done)) }
 
+    prove every member in arrivals {
+      plan.transfers.get(member) is some(transfer)
+        and batch.has(transfer)
+        and transfer.member == member
+        and transfer.to == key
+    }
+
+    prove every member in arrivals { positions.has(member) }
     if plan.rearranged.has(key) {
       members = @line_up(key, arrivals, plan.transfers, positions, proof_only(batch))
       check_size<G, M>(key, @groups[key].limits, members.size)

@@ -655,7 +655,7 @@ fn free_table_room<K: Key + Owned, V: Owned>(
   edit peak: Size,
   shrunk_from: Size,
 ) {
-  claim identical(table, old table)
+  claim every key: K { identical(table.get(key), (old table).get(key)) }
 
   peak = max(peak, shrunk_from)
   if peak > small_table_size and table.size <= peak / 4 {

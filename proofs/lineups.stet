@@ -175,7 +175,53 @@ proof fn tail_completes_lineup<G: Key + Copy + Owned, M: Key + Copy + Owned>(
   claim every transfer in batch { transfer.to != key or transfer.spot is :last }
 
   index_agrees(plan.transfers, batch)
+  staying_is_counted(roster, batch, plan)
+  spec held = roster.held_by(key)
+  prove every member in held { not plan.transfers.has(member) }
+  prove roster.staying(key, batch) == held.size
+  prove tail.size == plan.arrivals[key].size by { permutation_size(tail, plan.arrivals[key]) }
+  prove arrives_once(tail, key, plan.transfers) by {
+    prove every member: M { tail.count_of(member) == plan.arrivals[key].count_of(member) } by {
+      permutation_count_of(tail, plan.arrivals[key], member)
+    }
+  }
+
+  prove every member in held { spot_of(batch, member) is none }
+  prove every member in tail { spot_of(batch, member) is some(:last) }
+  tail_is_in_order(roster, key, batch, tail)
+}
+
+proof fn tail_is_in_order<G: Key + Copy + Owned, M: Key + Copy + Owned>(
+  roster: Roster<G, M>,
+  key: G,
+  batch: [Transfer<G, M>],
+  tail: [M],
+) {
+  spec held = roster.held_by(key)
+
+  require every member in held { spot_of(batch, member) is none }
+  require every member in tail { spot_of(batch, member) is some(:last) }
+  require every i, later in tail {
+    every j in 0..i { not roster.comes_before(later, tail[j]) }
+  }
+
+  claim roster.is_in_order(batch, held + tail)
+
   lookups_agree(roster, key)
+  spec members = held + tail
+  prove every i, later in members {
+    every j in 0..i { not roster.belongs_ahead(batch, later, members[j]) }
+  } by {
+    unfold roster.belongs_ahead(batch, later, members[j])
+    if i < held.size {
+      prove later == held[i] and members[j] == held[j]
+    } else if j < held.size {
+      prove later == tail[i - held.size] and members[j] == held[j]
+    } else {
+      prove later == tail[i - held.size] and members[j] == tail[j - held.size]
+      prove not roster.comes_before(tail[i - held.size], tail[j - held.size])
+    }
+  }
 }
 
 proof fn index_agrees<G: Key + Owned, M: Key + Copy + Owned>(
