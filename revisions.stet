@@ -263,6 +263,7 @@ fn Roster.make_without_limits(edit self, step: Step<G, M>) {
   claim every key, _ in @groups { (old @groups).has(key) or step.limits_for(key) is not none }
   claim every member, _ in @owners { (old @owners).has(member) or step.names_member(member) }
 
+  proof spots_agree(self, step)
   match step {
     :add_group(group, _, members) => @add_group(group, Limits {}, members)
     :set_limits(group, _) => @set_limits(group, Limits {})
@@ -378,6 +379,10 @@ fn Roster.members_where(self, keys: [G], is_wanted: pure fn(G, M) -> Bool) -> Li
 fn Roster.oldest_first(self, keys: [G]) -> List<G> {
   proved require every key in keys { @groups.has(key) and keys.count_of(key) == 1 }
   claim every key: G { result.has(key) == keys.has(key) }
+  claim every key: G { result.count_of(key) == keys.count_of(key) } by {
+    permutation_count_of(result, keys, key)
+  }
+
   claim every at, key in result {
     every earlier in 0..at { @is_older(result[earlier], key) }
   }
@@ -428,8 +433,28 @@ fn store_groups<G: Key + Copy + Owned, M: Owned>(
     }
   }
 
-  for key, _ in limits { _ = groups.swap_remove(key) }
+  for key, _ in limits {
+    invariant every other: G {
+      if limits.has(other) and not _rest.has(other) {
+        not groups.has(other)
+      } else {
+        identical(groups.get(other), (old groups).get(other))
+      }
+    }
+
+    _ = groups.swap_remove(key)
+  }
+
+  spec untouched = groups
   for key, edit group in drafted {
+    invariant every other: G {
+      if (old drafted).get(other) is some(done) and not _rest.has(other) {
+        identical(groups.get(other), some(Group { ..done, limits: limits[other] }))
+      } else {
+        identical(groups.get(other), untouched.get(other))
+      }
+    }
+
     groups[key] = Group {
       serial: group.serial,
       limits: limits[key],

@@ -96,6 +96,15 @@ pub type Roster<G: Key + Copy + Owned, M: Key + Copy + Owned> {
   // Groups never change their order, and a new one goes last. A revision can make a group again
   // under an old key, so it says what becomes of their order itself.
   claim every pub method except [revise] { @keeps_group_order_of(old self) }
+  claim every pub method except [revise] {
+    every key, group in @groups {
+      group.serial == ((old self).serial(key) else old @next_serial)
+    }
+  }
+  // Nobody joins unless they're added.
+  claim every pub method except [add_group, add, revise] {
+    every member, _ in @owners { (old @owners).has(member) }
+  }
 
 pub fn Roster.new() -> Roster<G, M> {
   claim result.member_count() == 0 and result.group_count() == 0
@@ -144,7 +153,8 @@ pub fn Roster.groups(self) -> List<G> {
     every earlier in 0..at { @is_older(result[earlier], group) }
   }
 
-  @groups.keys().sorted_by(key => @groups[key].serial)
+  proof keys_are_listed_once(@groups)
+  @oldest_first(@groups.keys())
 }
 
 // Makes a group, which starts with the given new members in the given order.

@@ -19,8 +19,8 @@ proof fn sizes_add_up<G: Key + Copy + Owned, M: Key + Copy + Owned>(
   same_counts_same_size(everyone, roster.owners.keys())
 }
 
-proof fn keys_are_listed_once<G: Owned, M: Key + Copy + Owned>(owners: Map<M, G>) {
-  claim every member: M { owners.keys().count_of(member) == Int(owners.has(member)) }
+proof fn keys_are_listed_once<K: Key + Copy + Owned, V: Owned>(table: Map<K, V>) {
+  claim every key: K { table.keys().count_of(key) == Int(table.has(key)) }
 }
 
 proof fn same_counts_same_size<M: Exact>(a: [M], b: [M]) {

@@ -212,3 +212,22 @@ proof fn same_start<G: Key + Copy + Owned, M: Key + Copy + Owned>(
     prove a == b
   }
 }
+
+// The ordinary changes look for a spot in the group's list, and `can_make` goes by the lookups.
+proof fn spots_agree<G: Key + Copy + Owned, M: Key + Copy + Owned>(
+  roster: Roster<G, M>,
+  step: Step<G, M>,
+) {
+  claim if step is :add(_, group, spot)
+      | :move(_, group, spot)
+      | :split(group, spot, _, _)
+      | :merge(_, group, spot) {
+    (spot.index_in(roster.held_by(group)) is not none)
+      == roster.has_spot(group, spot, roster.held_by(group).size)
+  }
+
+  claim if step is :move(member, group, spot) and roster.owner(member) == group {
+    (spot.index_for(member, roster.held_by(group)) is not none)
+      == roster.has_spot(group, spot, roster.held_by(group).size - 1)
+  }
+}
