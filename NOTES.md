@@ -1,7 +1,7 @@
 # Notes
 
 ## Open questions
-There are none.
+- Is this exception to rule 20 acceptable? An importer can have a claim of its own that rests on the package's claims, or such a guard under `must only panic explicitly`. Its release then proves those claims for its keys. If a key's type is recursive, as a tree is, and the program makes or tries a revision, that proof fails, and Stet reports a possible gap in itself. README.md says how to write the guard so that the program is released.
 
 ## Rules that must always hold
 1. Every member appears exactly once, in the group that its own lookup names.

@@ -259,9 +259,17 @@ fn Roster.in_sequence(self, members: [M], positions: Map<M, Int>) -> List<M> {
   }
 
   var origins = members.map(member => (member, @groups[@owners[member]].serial, positions[member]))
+  prove every origin in origins { @is_origin(origin) }
   spec unsorted = origins
   origins.sort_by(((_, serial, position)) => (serial, position))
   proof permutation_map(origins, unsorted, origin => origin.0)
+  prove every origin in origins { @is_origin(origin) }
+  prove every i, later in origins {
+    every j in 0..i { not @comes_before(later.0, origins[j].0) }
+  } by {
+    origins_are_ranked(self, later, origins[j])
+  }
+
   origins.map(origin => origin.0)
 }
 
@@ -440,9 +448,8 @@ pub spec fn Roster.can_transfer(self, batch: [Transfer<G, M>]) -> Bool {
 
 // Whether a batch's members and groups all exist, and no member moves twice.
 pub spec fn Roster.has_keys_for(self, batch: [Transfer<G, M>]) -> Bool {
-  batch.all_distinct(transfer => transfer.member) and every transfer in batch {
-    @owner(transfer.member) is not none and @members(transfer.to) is not none
-  }
+  batch.all_distinct(transfer => transfer.member)
+    and every transfer in batch { @owners.has(transfer.member) and @groups.has(transfer.to) }
 }
 
 // Whether a group has a spot, given how many of its members stay where they are.

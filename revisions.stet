@@ -247,7 +247,9 @@ fn Draft.touch(edit self, start: Roster<G, M>, key: G) {
 fn Roster.add_copy(edit self, key: G, group: Group<M>) {
   proved require not @groups.has(key), group.serial < @next_serial
   proved require every _, other in @groups { other.serial != group.serial }
-  proved require @are_new(group.members)
+  proved require every member in group.members {
+    not @owners.has(member) and group.members.count_of(member) == 1
+  }
 
   set_owner(edit @owners, group.members, key)
   @groups[key] = Group { serial: group.serial, limits: Limits {}, members: group.members }
@@ -402,7 +404,7 @@ fn Roster.oldest_first(self, keys: [G]) -> List<G> {
 
 // This is the only part of a revision that edits the roster, and it can't fail.
 fn Roster.store_draft(edit self, take draft: Draft<G, M>, report: [OwnerChange<G, M>]) {
-  proved require draft.is_draft_of(self), draft.is_within_limits(), draft.is_report(report, self)
+  proved require draft.is_draft_of(self), draft.is_within_limits(), draft.are_changes(report, self)
   claim (old draft).stands_for(old self, self)
   claim every key, group in @groups { (old draft).limits_of(old self, key) == group.limits }
 

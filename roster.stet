@@ -503,7 +503,8 @@ fn Roster.find_room(self, key: G, count: Size, spot: Spot<M>) -> Int {
 }
 
 fn Roster.check_growth(self, key: G, growth: Int) {
-  proved require growth <= Size.largest()
+  // This is `Size.largest()`, which a `proved require` here mustn't call. See AGENTS.md.
+  proved require growth <= 1 << 56
 
   group = @group(key)
   check_size<G, M>(key, group.limits, group.members.size + growth)

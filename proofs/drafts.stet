@@ -89,20 +89,25 @@ spec fn Draft.limits_of(self, start: Roster<G, M>, key: G) -> Limits? {
 
 spec fn Draft.is_within_limits(self) -> Bool {
   every key, group in @roster.groups {
-    @limits.get(key) is some(limits) and limits.allows(group.members.size)
+    @limits.get(key) is some(limits) and limits.admits(group.members.size)
   }
 }
 
 // This is `Roster.is_report`, for the roster that the draft stands for.
 spec fn Draft.is_report(self, report: [OwnerChange<G, M>], start: Roster<G, M>) -> Bool {
+  @are_changes(report, start)
+    and @roster.is_in_report_order(report.map(change => change.member), start)
+}
+
+// The same, in any order.
+spec fn Draft.are_changes(self, report: [OwnerChange<G, M>], start: Roster<G, M>) -> Bool {
   (every member: M {
     report.map(change => change.member).count_of(member)
-      == Int(start.owner(member) != @owner(start, member))
+      == Int(start.owners.get(member) != @owner(start, member))
   })
-    and (every change in report {
-      change.from == start.owner(change.member) and change.to == @owner(start, change.member)
-    })
-    and @roster.is_in_report_order(report.map(change => change.member), start)
+    and every change in report {
+      change.from == start.owners.get(change.member) and change.to == @owner(start, change.member)
+    }
 }
 
 spec fn Roster.is_in_sequence(self, members: [M]) -> Bool {

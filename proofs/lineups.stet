@@ -4,7 +4,11 @@ part of roster
 
 // Whether each entry is that member's true position.
 spec fn Roster.are_positions(self, positions: Map<M, Int>) -> Bool {
-  every member, at in positions { @position(member) == at }
+  every member, at in positions {
+    @owners.get(member) is some(key)
+      and @groups.get(key) is some(group)
+      and group.members.find(member) == at
+  }
 }
 
 // Whether the position is known of any member of the group that a spot is beside.
@@ -67,8 +71,16 @@ spec fn arrives_once<G: Key + Owned, M: Key + Owned>(
   }
 }
 
+// This is `allows`, which a `proved require` here mustn't call. See AGENTS.md.
+spec fn Limits.admits(self, size: Int) -> Bool {
+  size >= @min and if @max is some(most) { size <= most }
+}
+
 // All that a group will hold, once its lineup is stored.
-spec fn Roster.lined_up(self, key: G, lineup: Lineup<M>) -> [M] { lineup.applied_to(@held_by(key)) }
+spec fn Roster.lined_up(self, key: G, lineup: Lineup<M>) -> [M] {
+  group = @groups.get(key) else return []
+  lineup.applied_to(group.members)
+}
 
 spec fn Lineup.applied_to(self, held: [M]) -> [M] {
   match self {
@@ -106,7 +118,7 @@ spec fn Roster.are_lineups(
   })
     and every key, lineup in lineups {
       @groups.get(key) is some(group)
-        and group.limits.allows(@lined_up(key, lineup).size)
+        and group.limits.admits(@lined_up(key, lineup).size)
         and @is_lineup(key, transfers, @lined_up(key, lineup))
     }
 }
@@ -153,6 +165,21 @@ proof fn staying_is_counted<G: Key + Copy + Owned, M: Key + Copy + Owned>(
   claim every key: G {
     plan.arrivals.has(key) or roster.staying(key, batch) == roster.held_by(key).size
   }
+}
+
+// Whether this is a member, with the age of its group and its position there.
+spec fn Roster.is_origin(self, origin: (M, Int, Int)) -> Bool {
+  (member, serial, position) = origin
+  @owners.get(member) is some(key) and @serial(key) == serial and @position(member) == position
+}
+
+proof fn origins_are_ranked<G: Key + Copy + Owned, M: Key + Copy + Owned>(
+  roster: Roster<G, M>,
+  a: (M, Int, Int),
+  b: (M, Int, Int),
+) {
+  require roster.is_origin(a), roster.is_origin(b)
+  claim if roster.comes_before(a.0, b.0) { a.1 < b.1 or (a.1 == b.1 and a.2 < b.2) }
 }
 
 // A group that isn't rearranged has its own members first, and then its arrivals in sequence.

@@ -162,8 +162,33 @@ proof fn same_order<G: Key + Copy + Owned, M: Key + Copy + Owned>(
   claim whole.belongs_ahead(batch, a, b) == part.belongs_ahead(batch, a, b)
 
   owners_agree(part, whole)
+
+  // With some keys, the search needs the definition's parts one at a time.
+  prove whole.is_ahead(a, b) == part.is_ahead(a, b)
+  prove whole.is_in_older_group(a, b) == part.is_in_older_group(a, b)
+  if spot_of(batch, b) is some(spot) { same_side(part, whole, batch, a, spot) }
+  if spot_of(batch, a) is some(spot) { same_side(part, whole, batch, b, spot) }
+  if spot_of(batch, a) is some(one) and spot_of(batch, b) is some(other) {
+    if one is :before(anchor) | :after(anchor) { same_side(part, whole, batch, anchor, other) }
+    if other is :before(anchor) | :after(anchor) { same_side(part, whole, batch, anchor, one) }
+    prove whole.is_spot_ahead(batch, one, other) == part.is_spot_ahead(batch, one, other)
+  }
+
   unfold whole.belongs_ahead(batch, a, b)
   unfold part.belongs_ahead(batch, a, b)
+}
+
+proof fn same_side<G: Key + Copy + Owned, M: Key + Copy + Owned>(
+  part: Roster<G, M>,
+  whole: Roster<G, M>,
+  batch: [Transfer<G, M>],
+  member: M,
+  spot: Spot<M>,
+) {
+  require part.is_part_of(whole), part.owner(member) is not none
+  claim whole.is_ahead_of_spot(batch, member, spot) == part.is_ahead_of_spot(batch, member, spot)
+
+  owners_agree(part, whole)
 }
 
 // A group's members, and the order of every two of them, decide its list.
