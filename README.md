@@ -28,7 +28,10 @@ fn main() {
 
 A key can be anything that a Map's can, if it owns its data and can be copied. demo/main.stet is a longer example, a kanban board.
 
-A program that imports this package can use `must only panic explicitly`, but not `must not panic`. The stricter line covers the package's code too, and there `stet prove` rejects `try_revision`, and every change except `swap`, `set_limits` and `clear_group`, for unproved guards inside the package.
+## Releasing
+`stet release` builds a program that imports this package, whichever calls it makes and whichever keys it uses. The program can say `must only panic explicitly`. The stricter `must not panic` isn't supported, since it covers the package's code too, and rejects the guards there.
+
+A release doesn't prove the package's claims again, unless your own code rests on them. That's so if you write a claim about a roster, or, under the `must` line, a guard such as `groups[at]` with `at` below `group_count()`. The release then proves them for your keys, which takes a minute or two. It can't do that for a revision whose keys are of a recursive type, such as a tree. To avoid those proofs, check the value yourself, as in `groups.get(at) else panic("it's listed")`.
 
 ## Calls
 | Lookup | What it returns |
@@ -99,11 +102,16 @@ A `Step` has a case for each of the twelve other changes, with the same name and
 ## Speed
 `owner`, `members`, `limits` and adding at `:last` take constant time (amortized for adding). `groups` sorts the keys. The other calls take time in proportion to the groups that they touch, and a batch also sorts those. So to move many members of a large group, use one batch. With Text keys, one that moves a million members takes about a second. To cut a large group into many, work back from its end, since each split moves everyone behind the spot.
 
+If a batch takes nobody out of a group, and only sends members to its `:last` spot, it spends no time on those who are already there, on average. That goes for both `transfer` and `move_all`. So archiving 20,000 groups of ten, with a batch for each, takes well under a second.
+
 A revision, whether it's made, tried or refused, copies each group that it touches once, makes its steps on the copies, and sorts those groups for its answer. It spends no time on the others. Touching a group of a million Text keys takes about a quarter of a second, so one revision of many steps is quicker than many revisions.
 
 Each step still costs what that change does alone, so 100,000 `:remove` steps in a group of a million take minutes. To remove many members, `move_all` them to a spare group, and remove that with `:hand_back`. As one revision, that takes about a second.
 
-A group frees memory as it shrinks. The lookup tables keep room for the most members and groups that the roster has had at once.
+## Memory
+The memory of a roster, and of a copy, is in proportion to the members and groups that it holds now, however the others left. So copies that you keep for undo are small if the roster is.
+
+Now and then, a change that removes members or groups takes time to free their room, and that can visit the whole roster. It averages out to a constant for each member or group that has left, and it's the one exception to the times above.
 
 ## What's proved
 ### Always
@@ -138,14 +146,14 @@ A group frees memory as it shrinks. The lookup tables keep room for the most mem
 
 ### Where the proofs stop
 - They're checked for keys that are Text. The code is the same for other keys, and the tests use Ints, a variant and a record too.
-- A roster counts the groups that it has ever made, and would panic if that count overflowed, at about 2^63. This is the one unproved guard that `stet add` reports.
+- A roster counts the groups that it has ever made, and would panic if that count overflowed, at about 2^63. `stet add` reports that among some thirty unproved guards, because it doesn't use the claims, which rule out the others.
 - They don't cover running out of memory, and they assume that Stet's own library does what it claims.
 - If a change has several faults, they don't say which one its refusal names. In a batch, that can depend on the order of the list.
 
 ### What's only tested
 - The words in which a refusal prints.
-- Which `must` line an importing program can use. That was tried by hand, for each call, with Text keys.
-- That a group frees memory as it shrinks.
-- Speed. Tests on 200,000 members would run out of time if a batch took quadratic time, if a constant-time call visited its group, or if a change or a revision visited groups that it doesn't touch. A script moves a million members, and checks where they end but not how long that takes. Another allows ten seconds for 10,000 small revisions beside 100,000 other groups, and ten for one revision of 200,000 steps. A third allows ten for clearing a million members, alone or as a step.
+- That an importing program can be released. Scripts release the examples above, and a program that makes every call with twelve kinds of key, both with and without `must only panic explicitly`. One in slow/ does so with guards that rest on the claims.
+- Memory. Tests compare a copy's with that of a fresh roster, after members and groups have left in each way. A script allows 20 MB for 200 copies after a million have left.
+- Speed. Tests on 200,000 members would run out of time if a batch took quadratic time, if a constant-time call visited its group, if a batch visited a group that it only adds to the end of, or if a change or a revision visited groups that it doesn't touch. A script moves a million members, and checks where they end but not how long that takes. Another allows ten seconds for 10,000 small revisions beside 100,000 other groups, and ten for one revision of 200,000 steps. A third allows ten for clearing a million members, alone or as a step. Others allow ten for archiving 20,000 batches, and ten for a member or a group to come and go 200,000 times beside a million members.
 
 The tests also compare random changes and revisions, and their answers, with a plain model that shares no logic with the package or its claims.
