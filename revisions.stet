@@ -382,6 +382,7 @@ fn Roster.oldest_first(self, keys: [G]) -> List<G> {
   proved require every key in keys { @groups.has(key) and keys.count_of(key) == 1 }
   claim every key: G { result.has(key) == keys.has(key) }
   claim every key: G { result.count_of(key) == keys.count_of(key) } by {
+    // Sorting only reorders them.
     permutation_count_of(result, keys, key)
   }
 
@@ -395,6 +396,7 @@ fn Roster.oldest_first(self, keys: [G]) -> List<G> {
   prove every at, key in sorted {
     every earlier in 0..at { sorted[earlier] != key }
   } by {
+    // A key that was there twice would be counted twice, in `keys` too.
     permutation_count_of(sorted, keys, key)
     if sorted[earlier] == key { count_of_repeated(sorted, earlier, at) }
   }

@@ -153,6 +153,7 @@ pub fn Roster.groups(self) -> List<G> {
     every earlier in 0..at { @is_older(result[earlier], group) }
   }
 
+  // `oldest_first` needs each key to be listed once.
   proof keys_are_listed_once(@groups)
   @oldest_first(@groups.keys())
 }

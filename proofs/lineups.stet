@@ -205,6 +205,8 @@ proof fn tail_completes_lineup<G: Key + Copy + Owned, M: Key + Copy + Owned>(
   staying_is_counted(roster, batch, plan)
   spec held = roster.held_by(key)
   prove every member in held { not plan.transfers.has(member) }
+
+  // Everyone stays, and the tail is just the arrivals in another order.
   prove roster.staying(key, batch) == held.size
   prove tail.size == plan.arrivals[key].size by { permutation_size(tail, plan.arrivals[key]) }
   prove arrives_once(tail, key, plan.transfers) by {
@@ -236,6 +238,8 @@ proof fn tail_is_in_order<G: Key + Copy + Owned, M: Key + Copy + Owned>(
 
   lookups_agree(roster, key)
   spec members = held + tail
+
+  // Of any two, both were held, or one was held and one arrives, or both arrive.
   prove every i, later in members {
     every j in 0..i { not roster.belongs_ahead(batch, later, members[j]) }
   } by {

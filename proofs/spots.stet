@@ -28,6 +28,7 @@ proof fn all_are_at_their_spots<G: Key + Copy + Owned, M: Key + Copy + Owned>(
     if transfer.spot is :at(index) {
       is_at_numbered_spot(before, after, batch, transfers, transfer, index)
     } else {
+      // The index has the same transfer for each member as the batch does.
       index_agrees(transfers, batch)
       is_at_named_spot(before, after, batch, transfers, transfer)
     }
