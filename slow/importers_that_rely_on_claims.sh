@@ -11,7 +11,7 @@ program=$(sed '/board.merge(/a\
   groups = board.groups()\
   for at in 0..board.group_count() { _ = groups[at] }' test/importer/every_call.txt)
 
-# Stet can't follow a revision with keys of a recursive type, and can't say why. See NOTES.md.
+# This leaves out the exception to NOTES.md's rule on releasing: a revision with recursive keys.
 printf '%s\n' "$calls" | grep -v Tree | while read -r call; do
   echo "Releasing ${call%%>(*}>"
   expect_release "That program" "must only panic explicitly
