@@ -1,7 +1,6 @@
 import random
 import sim
-
-type Board = Roster<Text, Text>
+import ./test/unit/helpers { Board, apply, board_of, go, picture_of, three_columns, words_of }
 
 test "a member and its group can each be found from the other" {
   var board = Board.new()
@@ -43,45 +42,16 @@ test "new limits have to allow the group as it is" {
   expect board.limits("todo") == Limits { max: 2 }
 }
 
-// Builds a board from a picture such as "x:abc y:", in which each letter is a member.
-fn board_of(picture: Str) -> Board {
-  var board = Board.new()
-  for word in picture.words() {
-    (group, letters) = word.cut(':')
-    members = (letters else "").char_list().map(letter => "{letter}")
-    board.add_group(group, members: members)
-  }
-
-  board
-}
-
-// Draws a board as board_of reads it, and checks each member's lookups along the way.
-fn picture_of(board: Board) -> Text {
-  var words = List<Text>(), count = 0
-  for group in board.groups() {
-    members = board.members(group) else panic("a listed group exists")
-    for at, member in members {
-      expect board.owner(member) == group and board.position(member) == at
-    }
-
-    words.push("{group}:{members.join("")}")
-    count += members.size
-  }
-
-  expect board.member_count() == count
-  words.join(" ")
-}
-
 fn after_adding(spot: Spot<Text>) -> Text {
-  var board = board_of("x:abc y:d")
+  var board = board_of("x: a b c; y: d")
   board.add("N", "x", spot)
   picture_of(board)
 }
 
 test "a member is added at the chosen spot" {
-  expect after_adding(each(:first, :at(0), :before("a"))) == "x:Nabc y:d"
-  expect after_adding(each(:at(1), :after("a"), :before("b"))) == "x:aNbc y:d"
-  expect after_adding(each(:last, :at(3), :after("c"))) == "x:abcN y:d"
+  expect after_adding(each(:first, :at(0), :before("a"))) == "x: N a b c; y: d"
+  expect after_adding(each(:at(1), :after("a"), :before("b"))) == "x: a N b c; y: d"
+  expect after_adding(each(:last, :at(3), :after("c"))) == "x: a b c N; y: d"
 }
 
 test "a spot has to be in the group" {
@@ -90,86 +60,84 @@ test "a spot has to be in the group" {
 }
 
 test "a member can't be added twice, or to a group that's full or missing" {
-  var board = board_of("x:ab y:")
+  var board = board_of("x: a b; y:")
   board.set_limits("x", Limits { max: 2 })
   expect board.add("a", "y") fails :member_exists("a")
   expect board.add("c", "x") fails :too_many("x", 3, 2)
   expect board.add("c", "z") fails :no_such_group("z")
-  expect picture_of(board) == "x:ab y:"
+  expect picture_of(board) == "x: a b; y:"
 }
 
 test "a member can be removed, unless its group would be too small" {
-  var board = board_of("x:abc")
+  var board = board_of("x: a b c")
   board.set_limits("x", Limits { min: 2 })
   expect board.remove("a") == "x"
   expect board.remove("a") fails :no_such_member("a")
   expect board.remove("b") fails :too_few("x", 1, 2)
-  expect picture_of(board) == "x:bc"
+  expect picture_of(board) == "x: b c"
 }
 
 fn after_moving(member: Text, to: Text, spot: Spot<Text>) -> Text {
-  var board = board_of("x:abc y:de")
+  var board = board_of("x: a b c; y: d e")
   board.move(member, to, spot)
   picture_of(board)
 }
 
 test "a member moves to a spot in another group" {
-  expect after_moving("b", "y", each(:first, :at(0), :before("d"))) == "x:ac y:bde"
-  expect after_moving("b", "y", each(:last, :at(2), :after("e"))) == "x:ac y:deb"
+  expect after_moving("b", "y", each(:first, :at(0), :before("d"))) == "x: a c; y: b d e"
+  expect after_moving("b", "y", each(:last, :at(2), :after("e"))) == "x: a c; y: d e b"
   expect after_moving("b", "y", :before("b")) fails :no_such_spot("y", :before("b"))
 }
 
 test "a member moves within its group, and a numbered spot is where it ends up" {
-  expect after_moving("a", "x", each(:at(1), :after("b"), :before("c"))) == "x:bac y:de"
-  expect after_moving("c", "x", each(:at(1), :after("a"), :before("b"))) == "x:acb y:de"
-  expect after_moving("a", "x", each(:at(2), :last)) == "x:bca y:de"
-  expect after_moving("b", "x", each(:at(1), :before("b"), :after("b"))) == "x:abc y:de"
+  expect after_moving("a", "x", each(:at(1), :after("b"), :before("c"))) == "x: b a c; y: d e"
+  expect after_moving("c", "x", each(:at(1), :after("a"), :before("b"))) == "x: a c b; y: d e"
+  expect after_moving("a", "x", each(:at(2), :last)) == "x: b c a; y: d e"
+  expect after_moving("b", "x", each(:at(1), :before("b"), :after("b"))) == "x: a b c; y: d e"
   expect after_moving("a", "x", :at(3)) fails :no_such_spot("x", :at(3))
 }
 
 test "a move respects the limits of both groups, but a full group can be reordered" {
-  var board = board_of("x:ab y:c")
+  var board = board_of("x: a b; y: c")
   board.set_limits("x", Limits { min: 2, max: 2 })
   expect board.move("a", "y") fails :too_few("x", 1, 2)
   expect board.move("c", "x") fails :too_many("x", 3, 2)
   board.move("a", "x")
-  expect picture_of(board) == "x:ba y:c"
+  expect picture_of(board) == "x: b a; y: c"
 }
 
 test "two members trade places, even in full groups" {
-  var board = board_of("x:abc y:de")
+  var board = board_of("x: a b c; y: d e")
   board.set_limits("y", Limits { min: 2, max: 2 })
   board.swap("a", "e")
-  expect picture_of(board) == "x:ebc y:da"
+  expect picture_of(board) == "x: e b c; y: d a"
   board.swap("e", "c")
   board.swap("b", "b")
   expect board.swap("b", "z") fails :no_such_member("z")
-  expect picture_of(board) == "x:cbe y:da"
-}
-
-fn go(member: Text, to: Text, spot: Spot<Text> = :last) -> Transfer<Text, Text> {
-  Transfer { member, to, spot }
+  expect picture_of(board) == "x: c b e; y: d a"
 }
 
 fn after_batch(batch: [Transfer<Text, Text>]) -> Text {
-  var board = board_of("x:abcd y:efg z:")
+  var board = board_of("x: a b c d; y: e f g; z:")
   board.transfer(batch)
   picture_of(board)
 }
 
 test "members that move together keep their order, however they're listed" {
-  var board = board_of("x:abcd y:efg z:hi")
+  var board = board_of("x: a b c d; y: e f g; z: h i")
   board.move_all(["g", "d", "e", "a"], "z", :after("h"))
-  expect picture_of(board) == "x:bc y:f z:hadegi"
+  expect picture_of(board) == "x: b c; y: f; z: h a d e g i"
   board.move_all(["g", "h"], "z", :at(1))
-  expect picture_of(board) == "x:bc y:f z:ahgdei"
-  expect after_batch([go("a", "y", :first), go("c", "y", :first)]) == "x:bd y:acefg z:"
+  expect picture_of(board) == "x: b c; y: f; z: a h g d e i"
+  expect after_batch([go("a", "y", :first), go("c", "y", :first)]) == "x: b d; y: a c e f g; z:"
 }
 
 test "a batch's spots refer to the groups as they were" {
-  expect after_batch([go("b", "y", :before("f")), go("f", "x", :after("b"))]) == "x:afcd y:ebg z:"
-  expect after_batch([go("a", "x", :before("b")), go("b", "x", :before("a"))]) == "x:bacd y:efg z:"
-  expect after_batch([go("a", "z"), go("e", "x", :at(1))]) == "x:becd y:fg z:a"
+  expect after_batch([go("b", "y", :before("f")), go("f", "x", :after("b"))])
+    == "x: a f c d; y: e b g; z:"
+  expect after_batch([go("a", "x", :before("b")), go("b", "x", :before("a"))])
+    == "x: b a c d; y: e f g; z:"
+  expect after_batch([go("a", "z"), go("e", "x", :at(1))]) == "x: b e c d; y: f g; z: a"
   expect after_batch([go("a", "z"), go("b", "z", :after("a"))]) fails :no_such_spot(
     "z",
     :after("a"),
@@ -179,20 +147,21 @@ test "a batch's spots refer to the groups as they were" {
 
 test "different spots in the same gap each stay close to what they name" {
   expect after_batch([go("a", "y", :before("f")), go("b", "y", :at(1)), go("c", "y", :after("e"))])
-    == "x:d y:ecbafg z:"
-  expect after_batch([go("a", "y", :before("e")), go("b", "y", :first)]) == "x:cd y:baefg z:"
-  expect after_batch([go("a", "y", :last), go("b", "y", :after("g"))]) == "x:cd y:efgba z:"
+    == "x: d; y: e c b a f g; z:"
+  expect after_batch([go("a", "y", :before("e")), go("b", "y", :first)])
+    == "x: c d; y: b a e f g; z:"
+  expect after_batch([go("a", "y", :last), go("b", "y", :after("g"))]) == "x: c d; y: e f g b a; z:"
 }
 
 test "full groups can trade members in a batch" {
-  var board = board_of("x:ab y:cd z:ef")
+  var board = board_of("x: a b; y: c d; z: e f")
   for group in board.groups() { board.set_limits(group, Limits { min: 2, max: 2 }) }
   board.transfer([go("a", "y"), go("c", "z"), go("e", "x")])
-  expect picture_of(board) == "x:be y:da z:fc"
+  expect picture_of(board) == "x: b e; y: d a; z: f c"
 }
 
 test "one bad transfer stops the whole batch" {
-  var board = board_of("x:ab y:c z:d")
+  var board = board_of("x: a b; y: c; z: d")
   board.set_limits("z", Limits { min: 1, max: 1 })
   fine = go("a", "y")
   expect board.transfer([fine, go("b", "z")]) fails :too_many("z", 2, 1)
@@ -202,82 +171,82 @@ test "one bad transfer stops the whole batch" {
   expect board.transfer([fine, go("b", "x", :after("q"))]) fails :no_such_spot("x", :after("q"))
   expect board.transfer([fine, fine]) fails :listed_twice("a")
   board.transfer([])
-  expect picture_of(board) == "x:ab y:c z:d"
+  expect picture_of(board) == "x: a b; y: c; z: d"
 }
 
 test "a batch to the end of a group keeps to the same order and limits as any other" {
-  var board = board_of("archive:xy p:abc q:de")
+  var board = board_of("archive: x y; p: a b c; q: d e")
   board.set_limits("archive", Limits { max: 5 })
   board.move_all(["e", "c", "a"], "archive")
-  expect picture_of(board) == "archive:xyace p:b q:d"
+  expect picture_of(board) == "archive: x y a c e; p: b; q: d"
   expect words_of(() => board.transfer([go("b", "archive")]))
     == "archive would hold 6, and its maximum is 5"
-  expect picture_of(board) == "archive:xyace p:b q:d"
+  expect picture_of(board) == "archive: x y a c e; p: b; q: d"
   board.transfer([go("x", "archive")])
-  expect picture_of(board) == "archive:yacex p:b q:d"
+  expect picture_of(board) == "archive: y a c e x; p: b; q: d"
   board.transfer([go("d", "archive"), go("y", "q")])
-  expect picture_of(board) == "archive:acexd p:b q:y"
+  expect picture_of(board) == "archive: a c e x d; p: b; q: y"
 }
 
 fn after_split(spot: Spot<Text>) -> Text {
-  var board = board_of("x:abc y:d")
+  var board = board_of("x: a b c; y: d")
   board.split("x", spot, "z")
   picture_of(board)
 }
 
 test "a split sends the members behind the spot to a new group" {
-  expect after_split(each(:at(1), :after("a"), :before("b"))) == "x:a y:d z:bc"
-  expect after_split(:first) == "x: y:d z:abc" and after_split(:last) == "x:abc y:d z:"
+  expect after_split(each(:at(1), :after("a"), :before("b"))) == "x: a; y: d; z: b c"
+  expect after_split(:first) == "x:; y: d; z: a b c" and after_split(:last) == "x: a b c; y: d; z:"
   expect after_split(:before("d")) fails :no_such_spot("x", :before("d"))
 }
 
 test "both halves of a split have to be within their limits" {
-  var board = board_of("x:abcd y:")
+  var board = board_of("x: a b c d; y:")
   board.set_limits("x", Limits { min: 2 })
   expect board.split("x", :at(1), "z") fails :too_few("x", 1, 2)
   expect board.split("x", :at(2), "z", Limits { max: 1 }) fails :too_many("z", 2, 1)
   expect board.split("x", :at(2), "y") fails :group_exists("y")
-  expect picture_of(board) == "x:abcd y:"
+  expect picture_of(board) == "x: a b c d; y:"
 }
 
 test "a merge moves a whole group to a spot, if there's room" {
-  var board = board_of("x:ab y:cd z:e")
+  var board = board_of("x: a b; y: c d; z: e")
   board.set_limits("x", Limits { min: 2 })
   board.set_limits("z", Limits { max: 2 })
   expect board.merge("x", "z") fails :too_many("z", 3, 2)
   expect board.merge("x", "x") fails :into_itself("x")
   board.merge("x", "y", :after("c"))
-  expect picture_of(board) == "y:cabd z:e"
+  expect picture_of(board) == "y: c a b d; z: e"
 }
 
 test "by default, only an empty group can be removed" {
-  var board = board_of("w: x:ab y: z:")
+  var board = board_of("w:; x: a b; y:; z:")
   expect board.remove_group("x") fails :not_empty("x")
   expect board.remove_group("w") == []
   expect board.remove_group("w") fails :no_such_group("w")
-  expect picture_of(board) == "x:ab y: z:"
+  expect picture_of(board) == "x: a b; y:; z:"
 }
 
 test "a removed group's members can be handed back, and placed again" {
-  var board = board_of("x:ab y:c")
+  var board = board_of("x: a b; y: c")
   expect board.remove_group("x", :hand_back) == ["a", "b"]
   expect board.owner("a") is none
   board.add_group("x", members: ["b"])
-  expect picture_of(board) == "y:c x:b"
+  expect picture_of(board) == "y: c; x: b"
 }
 
 test "a removed group's members can be sent to a fallback that has room" {
-  var board = board_of("w: x:ab y:c z:")
+  var board = board_of("w:; x: a b; y: c; z:")
   board.set_limits("z", Limits { max: 1 })
   expect board.remove_group("x", :send_to("z")) fails :too_many("z", 2, 1)
   expect board.remove_group("x", :send_to("x")) fails :into_itself("x")
   expect board.remove_group("w", :send_to("q")) fails :no_such_group("q")
   expect board.remove_group("x", :send_to("y")) == []
-  expect picture_of(board) == "w: y:cab z:"
+  expect picture_of(board) == "w:; y: c a b; z:"
 }
 
 test "a refusal names the key that's unknown, and not the other one" {
-  var board = board_of("x:ab y:c")
+  var board = board_of("x: a b; y: c")
   expect board.swap("q", "a") fails :no_such_member("q")
   expect board.swap("a", "q") fails :no_such_member("q")
   expect board.merge("q", "x") fails :no_such_group("q")
@@ -329,15 +298,9 @@ test "a spot's member prints just as it does in the other refusals" (member: Tex
 }
 
 fn todo_and_done() -> Board {
-  var board = board_of("todo:abc done:d")
+  var board = board_of("todo: a b c; done: d")
   board.set_limits("done", Limits { max: 1 })
   board
-}
-
-// Returns the words of a change's refusal, or none if it's accepted.
-fn words_of<E: Shown>(change: fn() fails E) -> Text? {
-  change() catch refusal { return "{refusal}" }
-  none
 }
 
 test "a change to a missing spot is refused in words" {
@@ -347,7 +310,7 @@ test "a change to a missing spot is refused in words" {
   expect board.owner("x") is none
   expect words_of(() => board.move("a", "todo", :at(3))) == "todo has no spot at index 3"
   board.move("a", "todo", :at(2))
-  expect picture_of(board) == "todo:bca done:d"
+  expect picture_of(board) == "todo: b c a; done: d"
 }
 
 test "a spot is put in words when the keys are Ints" {
@@ -363,7 +326,7 @@ test "moving nobody to a missing group is refused, whatever the spot is" {
   expect words_of(() => board.move_all([], "dnoe")) == "there's no group dnoe"
   spot: Spot<Text> = each(:first, :at(0), :at(-1), :before("q"), :after("a"))
   expect board.move_all([], "dnoe", spot) fails :no_such_group("dnoe")
-  expect picture_of(board) == "todo:abc done:d"
+  expect picture_of(board) == "todo: a b c; done: d"
 }
 
 test "moving nobody to a missing spot is refused" {
@@ -373,14 +336,14 @@ test "moving nobody to a missing spot is refused" {
   expect words_of(() => board.move_all([], "done", :before("a"))) == "done has no spot before a"
   expect words_of(() => board.move_all([], "done", :at(2))) == "done has no spot at index 2"
   expect words_of(() => board.move_all([], "done", :at(-1))) == "done has no spot at index -1"
-  expect picture_of(board) == "todo:abc done:d"
+  expect picture_of(board) == "todo: a b c; done: d"
 }
 
 test "moving nobody to a spot that exists changes nothing, even in a full group" {
   var board = todo_and_done()
   board.move_all([], "done")
   board.move_all([], "done", each(:first, :at(0), :at(1), :before("d"), :after("d")))
-  expect picture_of(board) == "todo:abc done:d"
+  expect picture_of(board) == "todo: a b c; done: d"
 }
 
 test "with no groups, an empty transfer is accepted but moving nobody is refused" {
@@ -389,16 +352,11 @@ test "with no groups, an empty transfer is accepted but moving nobody is refused
   expect board.move_all([], "todo") fails :no_such_group("todo")
 }
 
-fn three_columns() -> Board {
-  var board = board_of("todo:abc done:fde later:g")
-  board.set_limits("done", Limits { max: 3 })
-  board
-}
-
 test "a cleared group hands back its members in order, and keeps its place and its limits" {
   var board = three_columns()
   expect board.clear_group("done") == ["f", "d", "e"]
-  expect picture_of(board) == "todo:abc done: later:g" and board.limits("done") == Limits { max: 3 }
+  expect picture_of(board) == "todo: a b c; done:; later: g"
+    and board.limits("done") == Limits { max: 3 }
   expect board.member_count() == 4 and board.owner("d") is none and board.position("d") is none
 }
 
@@ -409,13 +367,13 @@ test "a cleared group can be cleared again or refilled, and its members' keys ar
   board.add("d", "todo", :first)
   board.move_all(["a", "b", "c"], "done")
   expect words_of(() => board.move("g", "done")) == "done would hold 4, and its maximum is 3"
-  expect picture_of(board) == "todo:d done:abc later:g"
+  expect picture_of(board) == "todo: d; done: a b c; later: g"
 }
 
 test "a missing group can't be cleared" {
   var board = three_columns()
   expect words_of(() => board.clear_group("gone")) == "there's no group gone"
-  expect picture_of(board) == "todo:abc done:fde later:g"
+  expect picture_of(board) == "todo: a b c; done: f d e; later: g"
 }
 
 test "a group with a minimum can't be cleared" {
@@ -423,7 +381,7 @@ test "a group with a minimum can't be cleared" {
   least = each(1, 3)
   board.set_limits("done", Limits { min: least })
   expect board.clear_group("done") fails :too_few("done", 0, given) and given == least
-  expect picture_of(board) == "todo:abc done:fde later:g"
+  expect picture_of(board) == "todo: a b c; done: f d e; later: g"
 }
 
 // Makes a change that can move or remove any share of a group, by any of the calls that do so.
@@ -476,16 +434,6 @@ fn draw_departures(edit rng: random.Rng, files: Roster<Int, Int>) -> List<Step<I
   }
 }
 
-fn depart_alone(edit files: Roster<Int, Int>, step: Step<Int, Int>) {
-  match step {
-    :remove(member) => files.remove(member)
-    :clear_group(group) => files.clear_group(group)
-    :remove_group(group, removal) => files.remove_group(group, removal)
-    :merge(group, into, spot) => files.merge(group, into, spot)
-    else => panic("nobody leaves by this step")
-  }
-}
-
 // Returns a roster that holds the same, and has never held more.
 fn rebuilt(files: Roster<Int, Int>) -> Roster<Int, Int> {
   var fresh = Roster<Int, Int>.new()
@@ -515,7 +463,7 @@ test "a roster and its copy take memory for what it holds, however the others le
     if rng.below(2) == 0 {
       files.revise(steps)
     } else {
-      for step in steps { depart_alone(edit files, step) }
+      for step in steps { apply(edit files, step) }
     }
 
     expect bytes_of_copy(files) <= 4 * bytes_of_copy(rebuilt(files)) + 2_000

@@ -1,11 +1,11 @@
 // Examples of revisions, which use only what an importing program can.
-import roster { Limits, OwnerChange, RevisionRefusal, Roster, Step, Transfer }
+import roster { Limits, OwnerChange, RevisionRefusal, Step, Transfer }
+import ./helpers { Board, picture_of, three_columns, words_of }
 
-type Teams = Roster<Text, Text>
 type Steps = List<Step<Text, Text>>
 
-fn three_teams() -> Teams {
-  var teams = Teams.new()
+fn three_teams() -> Board {
+  var teams = Board.new()
   teams.add_group("red", Limits { min: 3, max: 3 }, ["ann", "bob", "cat"])
   teams.add_group("blue", Limits { min: 1, max: 3 }, ["dan", "eve"])
   teams.add_group("bench", members: ["fay"])
@@ -14,28 +14,9 @@ fn three_teams() -> Teams {
 
 const at_first = "red: ann bob cat; blue: dan eve; bench: fay"
 
-// Lists the groups, and checks each member's lookups along the way.
-fn picture_of(teams: Teams) -> Text {
-  var parts = List<Text>(), count = 0
-  for group in teams.groups() {
-    members = teams.members(group) else panic("a listed group exists")
-    for member in members { expect teams.owner(member) == group }
-    parts.push("{group}: {members.join(" ")}")
-    count += members.size
-  }
-
-  expect teams.member_count() == count
-  parts.join("; ")
-}
-
-fn words_of<R, E: Shown>(call: fn() -> R fails E) -> Text? {
-  _ = call() catch refusal { return "{refusal}" }
-  none
-}
-
 // Returns the words in which the three teams refuse a revision, or none if they accept it. Trying
 // it has to give the same, and a refusal has to change nothing.
-fn refusal_of(steps: Steps) -> Text? {
+fn refusal_words(steps: Steps) -> Text? {
   var teams = three_teams()
   tried = words_of(() => teams.try_revision(steps))
   expect words_of(() => teams.revise(steps)) == tried
@@ -54,7 +35,7 @@ test "the first step that can't be made is refused, as the earlier ones left the
     :move("ann", "red", :before("bob")),
     :remove("quin"),
   ]
-  expect refusal_of(steps) == "step 3: red has no spot before bob"
+  expect refusal_words(steps) == "step 3: red has no spot before bob"
   expect three_teams().try_revision(steps) fails :bad_step(3, :no_such_spot("red", :before("bob")))
 }
 
@@ -63,7 +44,7 @@ test "every group that would end outside its limits is named, oldest first" {
     :add_group("green", Limits { min: 1 }, []),
     :move_all(["fay", "ann"], "blue", :last),
   ]
-  expect refusal_of(steps)
+  expect refusal_words(steps)
     == "red would hold 2, and its minimum is 3; blue would hold 4, and its maximum is 3; "
       + "green would hold 0, and its minimum is 1"
   expect three_teams().try_revision(steps) fails :bad_sizes([
@@ -74,7 +55,7 @@ test "every group that would end outside its limits is named, oldest first" {
 }
 
 test "a group that's made again is judged as the newest, by its new limits" {
-  expect refusal_of([
+  expect refusal_words([
     :remove_group("red", :hand_back),
     :add_group("red", Limits { max: 0 }, ["ann"]),
     :set_limits("bench", Limits { min: 2 }),
@@ -83,29 +64,29 @@ test "a group that's made again is judged as the newest, by its new limits" {
 
 test "only the limits that a group ends with count, and not those of one that's gone" {
   impossible: Step<Text, Text> = :set_limits("blue", Limits { min: 5, max: 4 })
-  expect refusal_of([impossible]) == "blue would hold 2, and its minimum is 5"
-  expect refusal_of([impossible, :set_limits("blue", Limits { max: 2 })]) is none
-  expect refusal_of([impossible, :merge("blue", "bench", :last)]) is none
+  expect refusal_words([impossible]) == "blue would hold 2, and its minimum is 5"
+  expect refusal_words([impossible, :set_limits("blue", Limits { max: 2 })]) is none
+  expect refusal_words([impossible, :merge("blue", "bench", :last)]) is none
 }
 
 test "a key is taken even if no step touches its group, and is free once it's removed" {
-  expect refusal_of([:add("dan", "bench", :last)]) == "step 1: dan is already a member"
-  expect refusal_of([:add_group("new", Limits {}, ["dan"])]) == "step 1: dan is already a member"
-  expect refusal_of([:add_group("red", Limits {}, [])]) == "step 1: there's already a group red"
-  expect refusal_of([:split("bench", :last, "red", Limits {})])
+  expect refusal_words([:add("dan", "bench", :last)]) == "step 1: dan is already a member"
+  expect refusal_words([:add_group("new", Limits {}, ["dan"])]) == "step 1: dan is already a member"
+  expect refusal_words([:add_group("red", Limits {}, [])]) == "step 1: there's already a group red"
+  expect refusal_words([:split("bench", :last, "red", Limits {})])
     == "step 1: there's already a group red"
-  expect refusal_of([:remove("dan"), :add("dan", "bench", :last)]) is none
+  expect refusal_words([:remove("dan"), :add("dan", "bench", :last)]) is none
 }
 
 test "what an earlier step removed is gone" {
   gone: Step<Text, Text> = :remove_group("red", :hand_back)
-  expect refusal_of([gone, :move("fay", "red", :last)]) == "step 2: there's no group red"
-  expect refusal_of([gone, :swap("fay", "ann")]) == "step 2: ann isn't a member"
+  expect refusal_words([gone, :move("fay", "red", :last)]) == "step 2: there's no group red"
+  expect refusal_words([gone, :swap("fay", "ann")]) == "step 2: ann isn't a member"
 }
 
 test "a step that moves nobody still needs its group and its spot" {
-  expect refusal_of([:transfer([]), :move_all([], "x", :last)]) == "step 2: there's no group x"
-  expect refusal_of([:move_all([], "red", :after("dan"))]) == "step 1: red has no spot after dan"
+  expect refusal_words([:transfer([]), :move_all([], "x", :last)]) == "step 2: there's no group x"
+  expect refusal_words([:move_all([], "red", :after("dan"))]) == "step 1: red has no spot after dan"
 }
 
 fn in_words(report: [OwnerChange<Text, Text>]) -> Text {
@@ -113,7 +94,7 @@ fn in_words(report: [OwnerChange<Text, Text>]) -> Text {
 }
 
 // Tries a revision and then makes it, and returns the report that both give.
-fn revised(edit teams: Teams, steps: Steps) -> Text {
+fn revised(edit teams: Board, steps: Steps) -> Text {
   before = picture_of(teams)
   tried = teams.try_revision(steps)
   expect picture_of(teams) == before
@@ -174,7 +155,7 @@ test "a new team with a minimum can be picked from several old ones" {
     :set_limits("red", pair),
     :swap("fay", "dan"),
   ]) == "cat (red, green), dan (blue, green), fay (bench, blue)"
-  expect picture_of(teams) == "red: ann bob; blue: fay eve; bench: ; green: cat dan"
+  expect picture_of(teams) == "red: ann bob; blue: fay eve; bench:; green: cat dan"
   expect teams.limits("red") == pair and teams.limits("green") == pair
   expect teams.limits("blue") == Limits { min: 1, max: 3 }
 }
@@ -191,7 +172,7 @@ test "a group that's removed and made again is the newest, unless the revision i
   expect revised(edit teams, steps) == "ann (red, none), bob (red, blue), yan (none, red)"
   expect picture_of(teams) == "blue: bob dan eve; bench: fay; red: yan cat"
   expect teams.limits("red") == Limits { max: 2 }
-  expect refusal_of(steps + [:remove("quin")]) == "step 6: quin isn't a member"
+  expect refusal_words(steps + [:remove("quin")]) == "step 6: quin isn't a member"
 }
 
 test "a group can be emptied below its minimum and then removed, but not the other way around" {
@@ -203,7 +184,7 @@ test "a group can be emptied below its minimum and then removed, but not the oth
   ]
   expect revised(edit teams, steps) == "dan (blue, bench), eve (blue, bench)"
   expect picture_of(teams) == "red: ann bob cat; bench: dan eve fay"
-  expect refusal_of([steps[0], steps[2], steps[1]]) == "step 2: blue still has members"
+  expect refusal_words([steps[0], steps[2], steps[1]]) == "step 2: blue still has members"
 }
 
 test "a merge, a split and a batch can be steps" {
@@ -217,14 +198,6 @@ test "a merge, a split and a batch can be steps" {
     ]),
   ]) == "bob (red, bench), cat (red, spare), dan (blue, red), eve (blue, red), fay (bench, spare)"
   expect picture_of(teams) == "red: dan eve ann; bench: bob; spare: fay cat"
-}
-
-fn three_columns() -> Teams {
-  var board = Teams.new()
-  board.add_group("todo", members: ["a", "b", "c"])
-  board.add_group("done", Limits { max: 3 }, ["f", "d", "e"])
-  board.add_group("later", members: ["g"])
-  board
 }
 
 test "those whom a step clears are reported, unless they come back to the same group" {
@@ -250,7 +223,7 @@ test "a member that a step cleared is gone, and a group that's gone can't be cle
 
 test "a step can clear a group with a minimum, if the group ends within its limits" {
   clear: Step<Text, Text> = :clear_group("blue")
-  expect refusal_of([clear]) == "blue would hold 0, and its minimum is 1"
+  expect refusal_words([clear]) == "blue would hold 0, and its minimum is 1"
   expect report_of([clear, :add("eve", "blue", :last)]) == "dan (blue, none)"
   expect report_of([clear, :set_limits("blue", Limits {})]) == "dan (blue, none), eve (blue, none)"
   expect report_of([clear, :remove_group("blue", :refuse)]) == "dan (blue, none), eve (blue, none)"

@@ -2,6 +2,7 @@
 // table. It makes each change on a copy, and keeps that only if the rules still hold.
 import random
 import roster { Limits, OwnerChange, Refusal, RevisionRefusal, Roster, Spot, Transfer }
+import ./helpers { apply }
 
 type Step = roster.Step<Int, Int>
 
@@ -238,23 +239,6 @@ fn Model.faults(self, step: Step) -> List<Fault> {
     :remove_group(key, :refuse) =>
       @group_faults(key) + fault_if(not @held_by(key).is_empty(), :not_empty(key))
     :clear_group(key) => @group_faults(key, leaving: @held_by(key))
-  }
-}
-
-fn apply(edit real: Roster<Int, Int>, step: Step) {
-  match step {
-    :add_group(key, limits, members) => real.add_group(key, limits, members)
-    :set_limits(key, limits) => real.set_limits(key, limits)
-    :add(member, to, spot) => real.add(member, to, spot)
-    :remove(member) => real.remove(member)
-    :move(member, to, spot) => real.move(member, to, spot)
-    :swap(a, b) => real.swap(a, b)
-    :transfer(batch) => real.transfer(batch)
-    :move_all(members, to, spot) => real.move_all(members, to, spot)
-    :split(key, spot, into, limits) => real.split(key, spot, into, limits)
-    :merge(key, into, spot) => real.merge(key, into, spot)
-    :remove_group(key, removal) => real.remove_group(key, removal)
-    :clear_group(key) => real.clear_group(key)
   }
 }
 
