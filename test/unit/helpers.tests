@@ -1,5 +1,5 @@
 // What the tests share. It has no tests of its own.
-import roster { Limits, Roster, Spot, Step, Transfer }
+import roster { Limits, Roster, Step }
 
 pub type Board = Roster<Text, Text>
 
@@ -33,14 +33,16 @@ pub fn picture_of(board: Board) -> Text {
   columns.join("; ")
 }
 
+pub fn todo_and_done() -> Board {
+  var board = board_of("todo: a b c; done: d")
+  board.set_limits("done", Limits { max: 1 })
+  board
+}
+
 pub fn three_columns() -> Board {
   var board = board_of("todo: a b c; done: f d e; later: g")
   board.set_limits("done", Limits { max: 3 })
   board
-}
-
-pub fn go(member: Text, to: Text, spot: Spot<Text> = :last) -> Transfer<Text, Text> {
-  Transfer { member, to, spot }
 }
 
 // Returns the words of a call's refusal, or none if it's accepted.

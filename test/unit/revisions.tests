@@ -1,4 +1,4 @@
-// Examples of revisions, which use only what an importing program can.
+// Examples of `revise` and `try_revision`.
 import roster { Limits, OwnerChange, RevisionRefusal, Step, Transfer }
 import ./helpers { Board, picture_of, three_columns, words_of }
 
