@@ -3,13 +3,13 @@
 # returns, its release proves the package's claims for its keys. That takes a minute or two for each
 # pair of keys. Run this from the package's folder.
 set -eu
-. test/importer/project.sh
-. test/importer/keys.sh
+. test/support/importer/project.sh
+. test/support/importer/keys.sh
 
 program=$(sed '/board.merge(/a\
   if board.position(a) is some(position) { _ = position + 1 }\
   groups = board.groups()\
-  for at in 0..board.group_count() { _ = groups[at] }' test/importer/every_call.txt)
+  for at in 0..board.group_count() { _ = groups[at] }' test/support/importer/every_call.txt)
 
 # This leaves out the exception to NOTES.md's rule on releasing: a revision with recursive keys.
 printf '%s\n' "$calls" | grep -v Tree | while read -r call; do

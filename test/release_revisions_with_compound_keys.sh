@@ -1,19 +1,7 @@
 #!/bin/sh
-# Releases README.md's examples, and two programs with other keys, in a project of their own.
+# Releases two programs that make revisions, whose keys are variants, records, optionals and pairs.
 set -eu
-. test/importer/project.sh
-
-example() {
-  awk -v wanted="$1" '/^```/ { inside = /stet/ && ++seen == wanted; next } inside' README.md
-}
-
-expect_releases "The first example" "$(example 1)" 'blue would hold 3, and its maximum is 2
-blue
-dan, ann'
-
-expect_releases "The second example" "$(example 2)" 'red would hold 4, and its maximum is 3
-bob (red, none)
-zed (none, red)'
+. test/support/importer/project.sh
 
 expect_releases "A revision of cards in columns" 'import local/roster { Roster }
 

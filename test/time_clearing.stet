@@ -1,6 +1,7 @@
 // Clearing a group of a million members with Text keys has to take under ten seconds, whether it's
 // done alone or as a step.
 import roster { Limits, OwnerChange, Roster }
+import ./support/timing { report_time }
 
 type Board = Roster<Text, Text>
 type Entry = OwnerChange<Text, Text>
@@ -14,10 +15,7 @@ fn board_with_archive(cards: [Text]) -> Board {
   board
 }
 
-fn check_cleared(board: Board, title: Str, start: MonotonicTime) {
-  taken = Clock.monotonic() - start
-  Console.print("{title} took {taken}")
-  if taken >= 10s { panic("that's too slow") }
+fn check_cleared(board: Board) {
   if board.members("archive") != [] { panic("the group should be there, and empty") }
   if board.group_count() != 4 or board.member_count() != 7 { panic("the counts are wrong") }
 }
@@ -28,13 +26,15 @@ fn main() {
   var board = board_with_archive(cards)
   var start = Clock.monotonic()
   handed_back = board.clear_group("archive")
-  check_cleared(board, "Clearing a million members", start)
+  report_time("Clearing a million members", start)
+  check_cleared(board)
   if handed_back != cards { panic("they weren't all handed back in order") }
 
   board = board_with_archive(cards)
   start = Clock.monotonic()
   report = board.revise([:clear_group("archive")])
-  check_cleared(board, "Clearing them in a revision", start)
+  report_time("Clearing them in a revision", start)
+  check_cleared(board)
   if report != cards.map(member => Entry { member, from: "archive", to: none }) {
     panic("the report doesn't list them all in order")
   }

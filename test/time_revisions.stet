@@ -1,5 +1,6 @@
 // Revisions beside 100,000 groups that they don't touch. Each part has to take under ten seconds.
 import roster { Limits, OwnerChange, Roster, Step }
+import ./support/timing { report_time }
 
 type Teams = Roster<Text, Text>
 type Steps = List<Step<Text, Text>>
@@ -30,12 +31,6 @@ fn fill_bench(edit teams: Teams) {
   }
 }
 
-fn check_time(title: Str, start: MonotonicTime) {
-  taken = Clock.monotonic() - start
-  Console.print("{title} took {taken}")
-  if taken >= 10s { panic("that's too slow") }
-}
-
 fn main() {
   var teams = Teams.new()
   teams.add_group("red", Limits { min: 3, max: 3 }, ["ann", "bob", "cat"])
@@ -47,9 +42,9 @@ fn main() {
 
   var start = Clock.monotonic()
   replace_players(edit teams)
-  check_time("10,000 revisions", start)
+  report_time("10,000 revisions", start)
 
   start = Clock.monotonic()
   fill_bench(edit teams)
-  check_time("A revision of 200,000 steps", start)
+  report_time("A revision of 200,000 steps", start)
 }

@@ -1,6 +1,7 @@
 // Moving 20,000 groups of ten to the end of one archive, by a batch for each, has to take under ten
 // seconds with either kind of batch.
 import roster { Refusal, Roster, Transfer }
+import ./support/timing { check_time, report_time }
 
 type Files = Roster<Text, Text>
 
@@ -16,10 +17,10 @@ fn archive_all(title: Str, archive: fn(edit Files, [Text]) fails Refusal<Text, T
   start = Clock.monotonic()
   for batch in names.chunks(batch_size) {
     archive(edit files, batch)
-    if Clock.monotonic() - start >= 10s { panic("{title} is too slow") }
+    check_time(title, start)
   }
 
-  Console.print("{title} took {Clock.monotonic() - start}")
+  report_time(title, start)
   if files.members("archive") != names { panic("the archive doesn't hold them all in order") }
 }
 

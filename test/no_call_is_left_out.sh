@@ -19,4 +19,4 @@ expect_every_call() {
 }
 
 expect_every_call make_any_call proved.stet
-expect_every_call make_every_call test/importer/every_call.txt
+expect_every_call make_every_call test/support/importer/every_call.txt
