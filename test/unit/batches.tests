@@ -108,3 +108,32 @@ test "with no groups, an empty transfer is accepted but moving nobody is refused
   board.transfer([])
   expect board.move_all([], "todo") fails :no_such_group("todo")
 }
+
+test "members from a group that a split made go behind those from older ones" {
+  var board = board_of("x: a b c; y: d; done: e")
+  board.split("x", :after("a"), into: "z")
+  board.move_all(["b", "d", "a"], "done")
+  expect picture_of(board) == "x:; y:; done: e a d b; z: c"
+}
+
+test "a member that leaves still separates the spots on its two sides" {
+  var board = board_of("x: a b c; y: p q r s t")
+  board.transfer([
+    go("b", "y"),
+    go("p", "x", :before("c")),
+    go("q", "x", :at(1)),
+    go("r", "x", :after("b")),
+    go("s", "x", :before("b")),
+    go("t", "x", :after("a")),
+  ])
+  expect picture_of(board) == "x: a t s r q p c; y: b"
+}
+
+test "a numbered spot doesn't count the batch's other arrivals" {
+  var board = board_of("x: a b; y:")
+  expect words_of(() => board.transfer([go("a", "y", :at(0)), go("b", "y", :at(1))]))
+    == "y has no spot at index 1"
+  expect picture_of(board) == "x: a b; y:"
+  board.transfer([go("b", "y", :at(0)), go("a", "y")])
+  expect picture_of(board) == "x:; y: b a"
+}

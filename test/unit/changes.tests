@@ -217,3 +217,39 @@ test "a group with a minimum can't be cleared" {
   expect board.clear_group("done") fails :too_few("done", 0, given) and given == least
   expect picture_of(board) == "todo: a b c; done: f d e; later: g"
 }
+
+test "limits allow just the sizes from their minimum to their maximum" {
+  expect [1, 2, 3, 4].filter(size => Limits { min: 2, max: 3 }.allows(size)) == [2, 3]
+  expect Limits {}.allows(each(0, Int.max_value())) and not Limits {}.allows(-1)
+  expect not Limits { min: 3, max: 2 }.allows(each(2, 3))
+}
+
+test "a copy keeps its own groups, limits and ages, so putting it back undoes a change" {
+  var board = board_of("x: a b; y: c")
+  board.set_limits("x", Limits { min: 2, max: 2 })
+  kept = copy board
+  expect board.remove_group("x", :hand_back) == ["a", "b"]
+  board.add_group("x", members: ["b"])
+  expect picture_of(board) == "y: c; x: b"
+  expect board.limits("x") == Limits {} and board.owner("a") is none
+  expect picture_of(kept) == "x: a b; y: c"
+
+  board = kept
+  expect words_of(() => board.remove("a")) == "x would hold 1, and its minimum is 2"
+  board.add_group("z")
+  expect board.groups() == ["x", "y", "z"]
+}
+
+test "the groups that stay are as they were after most of the others have left" {
+  var board = Board.new()
+  board.add_group("keep", Limits { min: 1, max: 3 }, ["k", "j"])
+  for n in 0..1_000 { board.add_group("g{n}", members: ["m{n}"]) }
+  for n in 0..1_000 {
+    if n != 7 and n != 500 { expect board.remove_group("g{n}", :hand_back) == ["m{n}"] }
+  }
+
+  board.add_group("g0", members: ["m0"])
+  expect picture_of(board) == "keep: k j; g7: m7; g500: m500; g0: m0"
+  expect board.member_count() == 5 and board.limits("keep") == Limits { min: 1, max: 3 }
+  expect board.owner("m500") == "g500" and board.owner("m1") is none
+}

@@ -1,6 +1,6 @@
 // Examples of `revise` and `try_revision`.
 import roster { Limits, OwnerChange, RevisionRefusal, Step, Transfer }
-import ./helpers { Board, picture_of, three_columns, words_of }
+import ./helpers { Board, board_of, picture_of, three_columns, words_of }
 
 type Steps = List<Step<Text, Text>>
 
@@ -227,4 +227,12 @@ test "a step can clear a group with a minimum, if the group ends within its limi
   expect report_of([clear, :add("eve", "blue", :last)]) == "dan (blue, none)"
   expect report_of([clear, :set_limits("blue", Limits {})]) == "dan (blue, none), eve (blue, none)"
   expect report_of([clear, :remove_group("blue", :refuse)]) == "dan (blue, none), eve (blue, none)"
+}
+
+test "a group with a minimum can be renamed, by a split and a removal" {
+  var board = board_of("x: a b; y: c")
+  board.set_limits("x", Limits { min: 2 })
+  steps: Steps = [:split("x", :first, "w", Limits { max: 2 }), :remove_group("x", :refuse)]
+  expect revised(edit board, steps) == "a (x, w), b (x, w)"
+  expect picture_of(board) == "y: c; w: a b" and board.limits("w") == Limits { min: 0, max: 2 }
 }
