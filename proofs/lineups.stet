@@ -71,11 +71,6 @@ spec fn arrives_once<G: Key + Owned, M: Key + Owned>(
   }
 }
 
-// This is `allows`, which a `proved require` here mustn't call. See AGENTS.md.
-spec fn Limits.admits(self, size: Int) -> Bool {
-  size >= @min and if @max is some(most) { size <= most }
-}
-
 // All that a group will hold, once its lineup is stored.
 spec fn Roster.lined_up(self, key: G, lineup: Lineup<M>) -> [M] {
   group = @groups.get(key) else return []

@@ -136,21 +136,6 @@ pub spec fn Roster.has_place(self, group: G, spot: Spot<M>, moving: Int) -> Bool
   @members(group) is some(members) and @has_spot(group, spot, members.size - moving)
 }
 
-// This is `can_transfer`, with limits ignored.
-pub spec fn Roster.can_arrange(self, batch: [Transfer<G, M>]) -> Bool {
-  @has_keys_for(batch) and every transfer in batch {
-    @has_spot(transfer.to, transfer.spot, @staying(transfer.to, batch))
-  }
-}
-
-pub spec fn batch_of<G: Copy + Owned, M: Copy + Owned>(
-  members: [M],
-  to: G,
-  spot: Spot<M>,
-) -> [Transfer<G, M>] {
-  members.map(member => Transfer { member, to, spot })
-}
-
 // Whether a refusal is true of a step and the roster, and isn't about a size.
 pub spec fn Roster.is_bad_step(self, refusal: Refusal<G, M>, step: Step<G, M>) -> Bool {
   refusal is not (:too_many(_, _, _) | :too_few(_, _, _)) and match step {

@@ -1,6 +1,16 @@
-// The lemmas that tie `member_count` to what the groups hold.
+// The lemmas that tie the lookups and `member_count` to what the groups hold.
 
 part of roster
+
+// Each place in a group is the one that its member's own lookups name.
+pub proof fn lookups_agree<G: Key + Copy + Owned, M: Key + Copy + Owned>(
+  roster: Roster<G, M>,
+  group: G,
+) {
+  claim every at, member in roster.held_by(group) {
+    roster.owner(member) == group and roster.position(member) == at
+  }
+}
 
 // The groups' members, laid end to end, are the keys of the lookup table in some order.
 proof fn sizes_add_up<G: Key + Copy + Owned, M: Key + Copy + Owned>(
