@@ -22,22 +22,6 @@ pub type Step<G: Owned, M: Owned> =
 // An entry in a revision's report. A newcomer has no `from`, and a member that left has no `to`.
 pub data OwnerChange<G: Owned, M: Owned> { member: M, from: G?, to: G? }
 
-// Why a revision wasn't made.
-pub type RevisionRefusal<G: Owned, M: Owned> =
-  // The first step that can't be made, counting from 1.
-  | bad_step(number: Int, refusal: Refusal<G, M>)
-  // A `:too_many` or a `:too_few` for each group that would end outside its limits, oldest first.
-  | bad_sizes(refusals: List<Refusal<G, M>>)
-
-RevisionRefusal<G: Shown + Owned, M: Shown + Owned> is Shown {
-  fn text(self) -> Text {
-    match self {
-      :bad_step(number, refusal) => "step {number}: {refusal}"
-      :bad_sizes(refusals) => refusals.map(refusal => "{refusal}").join("; ")
-    }
-  }
-}
-
 // Makes all the steps in order, or none of them. Limits only apply to how the groups end.
 //
 // Returns each member whose group has changed. Those who were members at the start come first, in
@@ -376,32 +360,6 @@ fn Roster.members_where(self, keys: [G], is_wanted: pure fn(G, M) -> Bool) -> Li
   }
 
   wanted
-}
-
-fn Roster.oldest_first(self, keys: [G]) -> List<G> {
-  proved require every key in keys { @groups.has(key) and keys.count_of(key) == 1 }
-  claim every key: G { result.has(key) == keys.has(key) }
-  claim every key: G { result.count_of(key) == keys.count_of(key) } by {
-    // Sorting only reorders them.
-    permutation_count_of(result, keys, key)
-  }
-
-  claim every at, key in result {
-    every earlier in 0..at { @is_older(result[earlier], key) }
-  }
-
-  sorted = keys.sorted_by(key => @groups[key].serial)
-
-  // No key is repeated, so no two have the same age.
-  prove every at, key in sorted {
-    every earlier in 0..at { sorted[earlier] != key }
-  } by {
-    // A key that was there twice would be counted twice, in `keys` too.
-    permutation_count_of(sorted, keys, key)
-    if sorted[earlier] == key { count_of_repeated(sorted, earlier, at) }
-  }
-
-  sorted
 }
 
 // This is the only part of a revision that edits the roster, and it can't fail.

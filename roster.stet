@@ -9,7 +9,7 @@
 
 pub module
 
-part batches, revisions
+part ages, batches, refusals, revisions
 part definitions/batches, definitions/changes, definitions/order, definitions/refusals
 part definitions/revisions
 part proofs/drafts, proofs/lineups, proofs/lookups, proofs/parts, proofs/ranks, proofs/spots
@@ -30,40 +30,6 @@ pub type Spot<M: Owned> = first | last | at(Int) | before(M) | after(M)
 
 // What happens to a group's members when the group is removed.
 pub type Removal<G: Owned> = refuse | hand_back | send_to(G)
-
-// Why a change wasn't made.
-pub type Refusal<G: Owned, M: Owned> =
-  | no_such_group(G)
-  | group_exists(G)
-  | not_empty(G)
-  | into_itself(G)
-  | no_such_member(M)
-  | member_exists(M)
-  | listed_twice(M)
-  | no_such_spot(group: G, spot: Spot<M>)
-  | too_many(group: G, size: Int, max: Int)
-  | too_few(group: G, size: Int, min: Int)
-
-Refusal<G: Shown + Owned, M: Shown + Owned> is Shown {
-  fn text(self) -> Text {
-    match self {
-      :no_such_group(group) => "there's no group {group}"
-      :group_exists(group) => "there's already a group {group}"
-      :not_empty(group) => "{group} still has members"
-      :into_itself(group) => "{group} can't be merged into itself"
-      :no_such_member(member) => "{member} isn't a member"
-      :member_exists(member) => "{member} is already a member"
-      :listed_twice(member) => "{member} is listed twice"
-      :no_such_spot(group, :first) => "{group} has no first spot"
-      :no_such_spot(group, :last) => "{group} has no last spot"
-      :no_such_spot(group, :at(index)) => "{group} has no spot at index {index}"
-      :no_such_spot(group, :before(anchor)) => "{group} has no spot before {anchor}"
-      :no_such_spot(group, :after(anchor)) => "{group} has no spot after {anchor}"
-      :too_many(group, size, max) => "{group} would hold {size}, and its maximum is {max}"
-      :too_few(group, size, min) => "{group} would hold {size}, and its minimum is {min}"
-    }
-  }
-}
 
 // `serial` says when the group was made, since a Map loses its order when an entry is removed.
 // `peak` is the largest size that it has shrunk from since it last freed its spare room.
@@ -146,18 +112,6 @@ pub fn Roster.limits(self, group: G) -> Limits? { @groups.get(group)?.limits }
 // Returns how many members are ahead of this one in its group, or none if it isn't a member.
 pub fn Roster.position(self, member: M) -> Int? {
   @groups[try @owners.get(member)].members.find(member)
-}
-
-// Returns the groups' keys, oldest first.
-pub fn Roster.groups(self) -> List<G> {
-  claim every group: G { result.count_of(group) == Int(@members(group) is not none) }
-  claim every at, group in result {
-    every earlier in 0..at { @is_older(result[earlier], group) }
-  }
-
-  // `oldest_first` needs each key to be listed once.
-  proof keys_are_listed_once(@groups)
-  @oldest_first(@groups.keys())
 }
 
 // Makes a group, which starts with the given new members in the given order.
@@ -597,13 +551,6 @@ fn find_new_position<G: Copy + Owned, M: Key + Copy + Owned>(
 fn check_size<G: Copy + Owned, M: Owned>(group: G, limits: Limits, size: Int) {
   if limits.max is some(max) and size > max { fail Refusal<G, M>.too_many(group, size, max) }
   if size < limits.min { fail Refusal<G, M>.too_few(group, size, limits.min) }
-}
-
-// This has the package's only panic: the count overflows once a roster has made 2^63 groups.
-fn take_serial(edit next_serial: Int) -> Int {
-  serial = next_serial
-  next_serial += 1
-  serial
 }
 
 fn set_owner<G: Copy + Owned, M: Key + Copy + Owned>(

@@ -14,22 +14,6 @@ pub spec fn Roster.has_limits_of(self, before: Roster<G, M>) -> Bool {
   every group: G { @limits(group) == before.limits(group) }
 }
 
-// Whether two groups exist, and `a` was made first.
-pub spec fn Roster.is_older(self, a: G, b: G) -> Bool {
-  @groups.get(a) is some(first) and @groups.get(b) is some(second) and first.serial < second.serial
-}
-
-// Whether the groups that remain are in the order that they had, and are older than any new one.
-pub spec fn Roster.keeps_group_order_of(self, before: Roster<G, M>) -> Bool {
-  every a: G {
-    every b: G {
-      if @groups.has(a) and @groups.has(b) and before.groups.has(a) {
-        @is_older(a, b) == (before.is_older(a, b) or not before.groups.has(b))
-      }
-    }
-  }
-}
-
 // Whether the members who have left the roster are exactly those listed.
 pub spec fn Roster.has_lost_only(self, lost: [M], before: Roster<G, M>) -> Bool {
   every member: M {

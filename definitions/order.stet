@@ -118,11 +118,6 @@ pub spec fn Roster.is_spot_ahead(
   }
 }
 
-// Whether the group of `a` was made before the group of `b`.
-pub spec fn Roster.is_in_older_group(self, a: M, b: M) -> Bool {
-  @owner(a) is some(one) and @owner(b) is some(other) and @is_older(one, other)
-}
-
 // How many of the first `count` members the batch doesn't move.
 pub spec fn staying_in_first<G: Owned, M: Key + Owned>(
   members: [M],

@@ -23,8 +23,6 @@ pub spec fn Roster.has_same_group(self, other: Roster<G, M>, key: G) -> Bool {
   @members(key) == other.members(key) and @serial(key) == other.serial(key)
 }
 
-pub spec fn Roster.serial(self, key: G) -> Int? { @groups.get(key)?.serial }
-
 // Whether each step can be made on the roster as the earlier ones leave it.
 pub spec fn Roster.can_make_all(self, steps: [Step<G, M>]) -> Bool {
   every at, step in steps {
@@ -184,12 +182,6 @@ pub spec fn Roster.has_made(self, step: Step<G, M>, before: Roster<G, M>) -> Boo
   }
 }
 
-// Whether each group that remains has kept its age, and one that the step made is the newest.
-pub spec fn Roster.has_ages_after(self, step: Step<G, M>, before: Roster<G, M>) -> Bool {
-  @next_serial == before.next_serial + Int(step is :add_group(_, _, _) | :split(_, _, _, _))
-    and every key, group in @groups { group.serial == (before.serial(key) else before.next_serial) }
-}
-
 pub spec fn Roster.has_transferred(self, batch: [Transfer<G, M>], before: Roster<G, M>) -> Bool {
   (every group: G { (@members(group) is none) == (before.members(group) is none) })
     and (every transfer in batch { @owner(transfer.member) == transfer.to })
@@ -263,9 +255,4 @@ pub spec fn Roster.is_in_report_order(self, members: [M], start: Roster<G, M>) -
       }
     }
   }
-}
-
-// Whether `a` is in an older group than `b`, or is ahead of it in the same one.
-pub spec fn Roster.comes_before(self, a: M, b: M) -> Bool {
-  @is_in_older_group(a, b) or @is_ahead(a, b)
 }

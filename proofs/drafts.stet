@@ -110,12 +110,6 @@ spec fn Draft.are_changes(self, report: [OwnerChange<G, M>], start: Roster<G, M>
     }
 }
 
-spec fn Roster.is_in_sequence(self, members: [M]) -> Bool {
-  every i, later in members {
-    every j in 0..i { @comes_before(members[j], later) }
-  }
-}
-
 // Whether the draft stands for whatever the steps make of `start`, and has the limits that they
 // give.
 spec fn Draft.has_taken(self, steps: [Step<G, M>], start: Roster<G, M>) -> Bool {
