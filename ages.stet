@@ -12,12 +12,12 @@ pub fn Roster.groups(self) -> List<G> {
   }
 
   // `oldest_first` needs each key to be listed once.
-  proof keys_are_listed_once(@groups)
-  @oldest_first(@groups.keys())
+  proof keys_are_listed_once(@groups.entries)
+  @oldest_first(@groups.entries.keys())
 }
 
 fn Roster.oldest_first(self, keys: [G]) -> List<G> {
-  proved require every key in keys { @groups.has(key) and keys.count_of(key) == 1 }
+  proved require every key in keys { @groups.entries.has(key) and keys.count_of(key) == 1 }
   claim every key: G { result.has(key) == keys.has(key) }
   claim every key: G { result.count_of(key) == keys.count_of(key) } by {
     // Sorting only reorders them.
@@ -28,7 +28,7 @@ fn Roster.oldest_first(self, keys: [G]) -> List<G> {
     every earlier in 0..at { @is_older(result[earlier], key) }
   }
 
-  sorted = keys.sorted_by(key => @groups[key].serial)
+  sorted = keys.sorted_by(key => @groups.entries[key].serial)
 
   // No key is repeated, so no two have the same age.
   prove every at, key in sorted {
@@ -51,19 +51,21 @@ fn take_serial(edit next_serial: Int) -> Int {
 
 // The claims about age are written in terms of these definitions, which are never compiled.
 
-pub spec fn Roster.serial(self, key: G) -> Int? { @groups.get(key)?.serial }
+pub spec fn Roster.serial(self, key: G) -> Int? { @groups.entries.get(key)?.serial }
 
 // Whether two groups exist, and `a` was made first.
 pub spec fn Roster.is_older(self, a: G, b: G) -> Bool {
-  @groups.get(a) is some(first) and @groups.get(b) is some(second) and first.serial < second.serial
+  @groups.entries.get(a) is some(first)
+    and @groups.entries.get(b) is some(second)
+    and first.serial < second.serial
 }
 
 // Whether the groups that remain are in the order that they had, and are older than any new one.
 pub spec fn Roster.keeps_group_order_of(self, before: Roster<G, M>) -> Bool {
   every a: G {
     every b: G {
-      if @groups.has(a) and @groups.has(b) and before.groups.has(a) {
-        @is_older(a, b) == (before.is_older(a, b) or not before.groups.has(b))
+      if @groups.entries.has(a) and @groups.entries.has(b) and before.groups.entries.has(a) {
+        @is_older(a, b) == (before.is_older(a, b) or not before.groups.entries.has(b))
       }
     }
   }
@@ -72,7 +74,9 @@ pub spec fn Roster.keeps_group_order_of(self, before: Roster<G, M>) -> Bool {
 // Whether each group that remains has kept its age, and one that the step made is the newest.
 pub spec fn Roster.has_ages_after(self, step: Step<G, M>, before: Roster<G, M>) -> Bool {
   @next_serial == before.next_serial + Int(step is :add_group(_, _, _) | :split(_, _, _, _))
-    and every key, group in @groups { group.serial == (before.serial(key) else before.next_serial) }
+    and every key, group in @groups.entries {
+      group.serial == (before.serial(key) else before.next_serial)
+    }
 }
 
 // Whether the group of `a` was made before the group of `b`.

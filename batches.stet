@@ -128,8 +128,8 @@ fn Roster.plan(self, batch: [Transfer<G, M>]) -> Plan<G, M> {
     invariant @are_rearranged(rearranged, transfers)
 
     member = transfer.member
-    from = @owners.get(member) else fail Refusal<G, M>.no_such_member(member)
-    if not @groups.has(transfer.to) { fail Refusal<G, M>.no_such_group(transfer.to) }
+    from = @owners.entries.get(member) else fail Refusal<G, M>.no_such_member(member)
+    if not @groups.entries.has(transfer.to) { fail Refusal<G, M>.no_such_group(transfer.to) }
     if transfers.has(member) { fail Refusal<G, M>.listed_twice(member) }
 
     transfers[member] = transfer
@@ -163,7 +163,7 @@ fn Roster.line_up_all(self, batch: [Transfer<G, M>], plan: Plan<G, M>) -> Map<G,
 
     invariant every other, done in lineups {
       @is_lineup(other, plan.transfers, @lined_up(other, done))
-        and @groups[other].limits.allows(@lined_up(other, done).size)
+        and @groups.entries[other].limits.allows(@lined_up(other, done).size)
     }
 
     invariant every other, done in lineups {
@@ -188,7 +188,7 @@ fn Roster.line_up_all(self, batch: [Transfer<G, M>], plan: Plan<G, M>) -> Map<G,
     prove every member in arrivals { positions.has(member) }
     if plan.rearranged.has(key) {
       members = @line_up(key, arrivals, plan.transfers, positions, proof_only(batch))
-      check_size<G, M>(key, @groups[key].limits, members.size)
+      check_size<G, M>(key, @groups.entries[key].limits, members.size)
       lineups[key] = :whole(members)
     } else {
       tail = @in_sequence(arrivals, positions)
@@ -207,14 +207,15 @@ fn Roster.named_members(self, batch: [Transfer<G, M>]) -> Set<M> {
   claim every transfer in batch {
     result.has(transfer.member)
       and if transfer.spot is :before(anchor) | :after(anchor) {
-        result.has(anchor) or @owners.get(anchor) != transfer.to
+        result.has(anchor) or @owners.entries.get(anchor) != transfer.to
       }
   }
 
   var named = Set<M>()
   for transfer in batch {
     named.add(transfer.member)
-    if transfer.spot is :before(anchor) | :after(anchor) and @owners.get(anchor) == transfer.to {
+    if transfer.spot is :before(anchor) | :after(anchor)
+        and @owners.entries.get(anchor) == transfer.to {
       named.add(anchor)
     }
   }
@@ -226,22 +227,22 @@ fn Roster.named_members(self, batch: [Transfer<G, M>]) -> Set<M> {
 // a large batch take quadratic time.
 fn Roster.positions(self, wanted: Set<M>) -> Map<M, Int> {
   claim @are_positions(result)
-  claim every member in wanted { result.has(member) == @owners.has(member) }
+  claim every member in wanted { result.has(member) == @owners.entries.has(member) }
 
   var positions = Map<M, Int>()
   for member in wanted {
     invariant @are_positions(positions)
     invariant every done in wanted {
-      _rest.has(done) or positions.has(done) or not @owners.has(done)
+      _rest.has(done) or positions.has(done) or not @owners.entries.has(done)
     }
 
     if positions.has(member) { continue }
-    key = @owners.get(member) else continue
+    key = @owners.entries.get(member) else continue
     spec known = positions
-    for at, other in @groups[key].members {
+    for at, other in @groups.entries[key].members {
       invariant @are_positions(positions)
       invariant every found, _ in known { positions.has(found) }
-      invariant if @groups[key].members[..at].has(member) { positions.has(member) }
+      invariant if @groups.entries[key].members[..at].has(member) { positions.has(member) }
 
       if wanted.has(other) { positions[other] = at }
     }
@@ -258,7 +259,9 @@ fn Roster.in_sequence(self, members: [M], positions: Map<M, Int>) -> List<M> {
     every j in 0..i { not @comes_before(later, result[j]) }
   }
 
-  var origins = members.map(member => (member, @groups[@owners[member]].serial, positions[member]))
+  var origins = members.map(
+    member => (member, @groups.entries[@owners.entries[member]].serial, positions[member])
+  )
   prove every origin in origins { @is_origin(origin) }
   spec unsorted = origins
   origins.sort_by(((_, serial, position)) => (serial, position))
@@ -294,7 +297,9 @@ fn Roster.line_up(
   positions: Map<M, Int>,
   batch: ProofOnly<List<Transfer<G, M>>>,
 ) -> List<M> {
-  proved require @groups.has(key), arrives_once(arrivals, key, transfers), @are_positions(positions)
+  proved require @groups.entries.has(key),
+    arrives_once(arrivals, key, transfers),
+    @are_positions(positions)
   proved require is_index_of(transfers, batch)
   proved require every member in arrivals {
     positions.has(member) and @can_rank(key, transfers[member].spot, positions)
@@ -316,7 +321,7 @@ fn Roster.line_up(
 
   claim if succeeds { @is_in_order(batch, result) }
 
-  group = @groups[key]
+  group = @groups.entries[key]
   proof lookups_agree(self, key)
   proof index_agrees(transfers, batch)
   var seats = List<Seat<M>>()
@@ -346,7 +351,7 @@ fn Roster.line_up(
     spot = transfers[member].spot
     rank = @rank(key, spot, staying, positions) else fail Refusal<G, M>.no_such_spot(key, spot)
     prove @is_rank_of(key, batch, spot, rank)
-    serial = @groups[@owners[member]].serial
+    serial = @groups.entries[@owners.entries[member]].serial
     seats.push(Seat { member, rank, serial, position: positions[member] })
   }
 
@@ -359,16 +364,16 @@ fn Roster.line_up(
 
 // Returns none if the group has no such spot. `staying` has the positions of those that don't move.
 fn Roster.rank(self, key: G, spot: Spot<M>, staying: [Int], positions: Map<M, Int>) -> Rank? {
-  proved require @groups.has(key), @can_rank(key, spot, positions)
+  proved require @groups.entries.has(key), @can_rank(key, spot, positions)
   claim (result is not none) == @has_spot(key, spot, staying.size)
 
-  end = @groups[key].members.size
+  end = @groups.entries[key].members.size
   match spot {
     :first => (-1, back_side)
     :last => (end, back_side)
     :at(index) if index == staying.size => (end, numbered_side)
     :at(index) => (try staying.get(index), numbered_side)
-    :before(anchor) | :after(anchor) if @owners.get(anchor) != key => none
+    :before(anchor) | :after(anchor) if @owners.entries.get(anchor) != key => none
     :before(anchor) => (positions[anchor], front_side)
     :after(anchor) => (positions[anchor], back_side)
   }
@@ -380,8 +385,8 @@ fn Roster.store(edit self, transfers: Map<M, Transfer<G, M>>, take lineups: Map<
   claim @has_stored(old self, transfers, old lineups)
   claim @has_limits_of(old self) and @keeps_group_order_of(old self)
 
-  store_lineups(edit @groups, lineups)
-  store_owners(edit @owners, transfers)
+  store_lineups(edit @groups.entries, lineups)
+  store_owners(edit @owners.entries, transfers)
 }
 
 fn store_lineups<G: Key + Owned, M: Owned>(

@@ -38,7 +38,7 @@ pub fn Roster.revise(edit self, steps: [Step<G, M>]) -> ignorable List<OwnerChan
   }
 
   claim if succeeds {
-    every key, group in @groups { (old self).limits_after(steps, key) == group.limits }
+    every key, group in @groups.entries { (old self).limits_after(steps, key) == group.limits }
   }
 
   claim if succeeds { @is_report(result, old self) }
@@ -74,7 +74,7 @@ fn Roster.draft(self, steps: [Step<G, M>]) -> Draft<G, M> {
   claim if succeeds { @can_make_all(steps) and result.has_taken(steps, self) }
 
   var draft = Draft<G, M> {
-    roster: Roster { groups: Map(), owners: Map(), next_serial: @next_serial },
+    roster: Roster { groups: Table {}, owners: Table {}, next_serial: @next_serial },
     limits: Map(),
   }
 
@@ -200,11 +200,11 @@ fn Draft.prepare(edit self, start: Roster<G, M>, step: Step<G, M>) {
 }
 
 fn Draft.check_new_group(self, start: Roster<G, M>, key: G) {
-  if start.groups.has(key) and not @limits.has(key) { fail Refusal<G, M>.group_exists(key) }
+  if start.groups.entries.has(key) and not @limits.has(key) { fail Refusal<G, M>.group_exists(key) }
 }
 
 fn Draft.check_new_member(self, start: Roster<G, M>, member: M) {
-  if start.owners.get(member) is some(key) and not @limits.has(key) {
+  if start.owners.entries.get(member) is some(key) and not @limits.has(key) {
     fail Refusal<G, M>.member_exists(member)
   }
 }
@@ -214,7 +214,7 @@ fn Draft.touch_owner(edit self, start: Roster<G, M>, member: M) {
   proved require @is_draft_of(start)
   claim @is_draft_of(start) and @extends(old self, start) and @knows_member(start, member)
 
-  if start.owners.get(member) is some(key) { @touch(start, key) }
+  if start.owners.entries.get(member) is some(key) { @touch(start, key) }
 }
 
 fn Draft.touch(edit self, start: Roster<G, M>, key: G) {
@@ -222,21 +222,21 @@ fn Draft.touch(edit self, start: Roster<G, M>, key: G) {
   claim @is_draft_of(start) and @extends(old self, start) and @knows_group(start, key)
 
   if @limits.has(key) { return }
-  group = start.groups.get(key) else return
+  group = start.groups.entries.get(key) else return
   @roster.add_copy(key, group)
   @limits[key] = group.limits
 }
 
 // Adds a copy of another roster's group, with the same age and no limits.
 fn Roster.add_copy(edit self, key: G, group: Group<M>) {
-  proved require not @groups.has(key), group.serial < @next_serial
-  proved require every _, other in @groups { other.serial != group.serial }
+  proved require not @groups.entries.has(key), group.serial < @next_serial
+  proved require every _, other in @groups.entries { other.serial != group.serial }
   proved require every member in group.members {
-    not @owners.has(member) and group.members.count_of(member) == 1
+    not @owners.entries.has(member) and group.members.count_of(member) == 1
   }
 
-  set_owner(edit @owners, group.members, key)
-  @groups[key] = Group { serial: group.serial, limits: Limits {}, members: group.members }
+  set_owner(edit @owners.entries, group.members, key)
+  @groups.entries[key] = Group { serial: group.serial, limits: Limits {}, members: group.members }
 }
 
 // Makes a step in a roster whose groups have no limits, and gives them none.
@@ -246,8 +246,13 @@ fn Roster.make_without_limits(edit self, step: Step<G, M>) {
   claim succeeds == (old self).can_make(step)
   claim if fails refusal { (old self).is_bad_step(refusal, step) }
   claim if succeeds { @has_made(step, old self) }
-  claim every key, _ in @groups { (old @groups).has(key) or step.limits_for(key) is not none }
-  claim every member, _ in @owners { (old @owners).has(member) or step.names_member(member) }
+  claim every key, _ in @groups.entries {
+    (old @groups.entries).has(key) or step.limits_for(key) is not none
+  }
+
+  claim every member, _ in @owners.entries {
+    (old @owners.entries).has(member) or step.names_member(member)
+  }
 
   proof spots_agree(self, step)
   match step {
@@ -268,7 +273,7 @@ fn Roster.make_without_limits(edit self, step: Step<G, M>) {
 
 // Returns a refusal for each group that's outside its limits, oldest first.
 fn Draft.bad_sizes(self) -> List<Refusal<G, M>> {
-  proved require every key, _ in @roster.groups { @limits.has(key) }
+  proved require every key, _ in @roster.groups.entries { @limits.has(key) }
   claim @are_bad_sizes(result)
 
   var refusals = List<Refusal<G, M>>()
@@ -282,7 +287,7 @@ fn Draft.bad_sizes(self) -> List<Refusal<G, M>> {
     invariant every done in keys[..at] { @is_judged(done, refusals) }
     invariant @roster.are_oldest_first(refusals)
 
-    check_size<G, M>(key, @limits[key], @roster.groups[key].members.size) catch refusal {
+    check_size<G, M>(key, @limits[key], @roster.groups.entries[key].members.size) catch refusal {
       refusals.push(refusal)
     }
   }
@@ -295,10 +300,12 @@ fn Draft.report(self, start: Roster<G, M>) -> List<OwnerChange<G, M>> {
   proved require @is_draft_of(start)
   claim @is_report(result, start)
 
-  touched = @limits.keys().filter(key => start.groups.has(key))
-  leavers = start.members_where(touched, (key, member) => @roster.owners.get(member) != key)
-  newcomers =
-    @roster.members_where(@roster.groups.keys(), (_, member) => not start.owners.has(member))
+  touched = @limits.keys().filter(key => start.groups.entries.has(key))
+  leavers = start.members_where(touched, (key, member) => @roster.owners.entries.get(member) != key)
+  newcomers = @roster.members_where(
+    @roster.groups.entries.keys(),
+    (_, member) => not start.owners.entries.has(member),
+  )
   prove every member in leavers {
     start.owner(member) is not none and @knows_member(start, member)
   }
@@ -313,8 +320,8 @@ fn Draft.report(self, start: Roster<G, M>) -> List<OwnerChange<G, M>> {
 
   report = members.map(member => OwnerChange<G, M> {
     member,
-    from: start.owners.get(member),
-    to: @roster.owners.get(member),
+    from: start.owners.entries.get(member),
+    to: @roster.owners.entries.get(member),
   })
 
   prove report.map(change => change.member) == members
@@ -323,10 +330,10 @@ fn Draft.report(self, start: Roster<G, M>) -> List<OwnerChange<G, M>> {
 
 // Returns those of these groups' members that pass a test, in order, with older groups first.
 fn Roster.members_where(self, keys: [G], is_wanted: pure fn(G, M) -> Bool) -> List<M> {
-  proved require every key in keys { @groups.has(key) and keys.count_of(key) == 1 }
+  proved require every key in keys { @groups.entries.has(key) and keys.count_of(key) == 1 }
   claim every member: M {
     result.count_of(member)
-      == Int(@owners.get(member) is some(key) and keys.has(key) and is_wanted(key, member))
+      == Int(@owners.entries.get(member) is some(key) and keys.has(key) and is_wanted(key, member))
   }
 
   claim @is_in_sequence(result)
@@ -336,7 +343,9 @@ fn Roster.members_where(self, keys: [G], is_wanted: pure fn(G, M) -> Bool) -> Li
   for done, key in sorted {
     invariant every other: M {
       wanted.count_of(other) == Int(
-        @owners.get(other) is some(owner) and sorted[..done].has(owner) and is_wanted(owner, other)
+        @owners.entries.get(other) is some(owner)
+          and sorted[..done].has(owner)
+          and is_wanted(owner, other)
       )
     }
 
@@ -344,12 +353,15 @@ fn Roster.members_where(self, keys: [G], is_wanted: pure fn(G, M) -> Bool) -> Li
 
     proof lookups_agree(self, key)
     spec older = wanted
-    prove every other in older { @owners.get(other) is some(owner) and @is_older(owner, key) }
-    for at, member in @groups[key].members {
+    prove every other in older {
+      @owners.entries.get(other) is some(owner) and @is_older(owner, key)
+    }
+
+    for at, member in @groups.entries[key].members {
       invariant every other: M {
         wanted.count_of(other)
           == older.count_of(other)
-            + Int(@groups[key].members[..at].has(other) and is_wanted(key, other))
+            + Int(@groups.entries[key].members[..at].has(other) and is_wanted(key, other))
       }
 
       invariant @is_in_sequence(wanted)
@@ -366,22 +378,20 @@ fn Roster.members_where(self, keys: [G], is_wanted: pure fn(G, M) -> Bool) -> Li
 fn Roster.store_draft(edit self, take draft: Draft<G, M>, report: [OwnerChange<G, M>]) {
   proved require draft.is_draft_of(self), draft.is_within_limits(), draft.are_changes(report, self)
   claim (old draft).stands_for(old self, self)
-  claim every key, group in @groups { (old draft).limits_of(old self, key) == group.limits }
+  claim every key, group in @groups.entries { (old draft).limits_of(old self, key) == group.limits }
 
   Draft { roster, limits } = take draft
   Roster { groups, next_serial, .. } = take roster
-  group_count = @groups.size
-  member_count = @owners.size
-  store_groups(edit @groups, groups, limits)
-  store_changes(edit @owners, report)
-  free_table_room(edit @groups, edit @groups_peak, shrunk_from: group_count)
-  free_table_room(edit @owners, edit @owners_peak, shrunk_from: member_count)
+  var drafted = take groups.entries
+  @groups.rewrite((edit entries) => store_groups(edit entries, edit drafted, limits))
+  @owners.rewrite((edit entries) => store_changes(edit entries, report))
   @next_serial = next_serial
 }
 
+// Moves the members out of `drafted`.
 fn store_groups<G: Key + Copy + Owned, M: Owned>(
   edit groups: Map<G, Group<M>>,
-  take drafted: Map<G, Group<M>>,
+  edit drafted: Map<G, Group<M>>,
   limits: Map<G, Limits>,
 ) {
   proved require every key, _ in drafted { limits.has(key) }

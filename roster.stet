@@ -9,7 +9,7 @@
 
 pub module
 
-part ages, batches, refusals, revisions
+part ages, batches, memory, refusals, revisions
 part definitions/batches, definitions/changes, definitions/order, definitions/refusals
 part definitions/revisions
 part proofs/drafts, proofs/lineups, proofs/lookups, proofs/parts, proofs/ranks, proofs/spots
@@ -32,93 +32,90 @@ pub type Spot<M: Owned> = first | last | at(Int) | before(M) | after(M)
 pub type Removal<G: Owned> = refuse | hand_back | send_to(G)
 
 // `serial` says when the group was made, since a Map loses its order when an entry is removed.
-// `peak` is the largest size that it has shrunk from since it last freed its spare room.
-type Group<M: Owned> { serial: Int, limits: Limits, members: List<M>, peak: Size = 0 }
+type Group<M: Owned> { serial: Int, limits: Limits, members: List<M>, peak: Peak = Peak {} }
 
-// `groups_peak` and `owners_peak` are to those tables what a group's `peak` is to its list.
 pub type Roster<G: Key + Copy + Owned, M: Key + Copy + Owned> {
-  groups: Map<G, Group<M>>,
-  owners: Map<M, G>,
+  groups: Table<G, Group<M>>,
+  owners: Table<M, G>,
   next_serial: Int,
-  groups_peak: Size = 0,
-  owners_peak: Size = 0,
 }
   // A member appears once in the group that its lookup names, and in no other.
-  claim every key, group in @groups {
+  claim every key, group in @groups.entries {
     every member: M {
-      group.members.count_of(member) == Int(@owners.get(member) == key)
+      group.members.count_of(member) == Int(@owners.entries.get(member) == key)
     }
   }
-  claim every _, key in @owners { @groups.has(key) }
+  claim every _, key in @owners.entries { @groups.entries.has(key) }
   // Every group is within its limits.
-  claim every _, group in @groups { group.limits.allows(group.members.size) }
+  claim every _, group in @groups.entries { group.limits.allows(group.members.size) }
   // Nobody is lost. The calls that remove members each say exactly whom.
   claim every pub method except [remove, remove_group, clear_group, revise] {
     @has_lost_only([], old self)
   }
   // No two groups are the same age, and the next one will be the newest.
-  claim every key, group in @groups {
-    group.serial < @next_serial
-      and every other_key, other in @groups { other_key == key or other.serial != group.serial }
+  claim every key, group in @groups.entries {
+    group.serial < @next_serial and every other_key, other in @groups.entries {
+      other_key == key or other.serial != group.serial
+    }
   }
   // Groups never change their order, and a new one goes last. A revision can make a group again
   // under an old key, so it says what becomes of their order itself.
   claim every pub method except [revise] { @keeps_group_order_of(old self) }
   claim every pub method except [revise] {
-    every key, group in @groups {
+    every key, group in @groups.entries {
       group.serial == ((old self).serial(key) else old @next_serial)
     }
   }
   // Nobody joins unless they're added.
   claim every pub method except [add_group, add, revise] {
-    every member, _ in @owners { (old @owners).has(member) }
+    every member, _ in @owners.entries { (old @owners.entries).has(member) }
   }
 
 pub fn Roster.new() -> Roster<G, M> {
   claim result.member_count() == 0 and result.group_count() == 0
 
-  Roster { groups: Map(), owners: Map(), next_serial: 0 }
+  Roster { groups: Table {}, owners: Table {}, next_serial: 0 }
 }
 
 pub fn Roster.member_count(self) -> Size {
   claim result == @groups().sum(group => @held_by(group).size) by { sizes_add_up(self, @groups()) }
 
-  @owners.size
+  @owners.entries.size
 }
 
 pub fn Roster.group_count(self) -> Size {
   claim result == @groups().size
 
-  @groups.size
+  @groups.entries.size
 }
 
 // Returns the key of the member's group, or none if it isn't a member.
 pub fn Roster.owner(self, member: M) -> read G? {
   from self
 
-  @owners.get(member)
+  @owners.entries.get(member)
 }
 
 // Returns a group's members in order, or none if there's no such group.
 pub fn Roster.members(self, group: G) -> [M]? {
   from self
 
-  (try @groups.get(group)).members[..]
+  (try @groups.entries.get(group)).members[..]
 }
 
 // Returns a group's limits, or none if there's no such group.
-pub fn Roster.limits(self, group: G) -> Limits? { @groups.get(group)?.limits }
+pub fn Roster.limits(self, group: G) -> Limits? { @groups.entries.get(group)?.limits }
 
 // Returns how many members are ahead of this one in its group, or none if it isn't a member.
 pub fn Roster.position(self, member: M) -> Int? {
-  @groups[try @owners.get(member)].members.find(member)
+  @groups.entries[try @owners.entries.get(member)].members.find(member)
 }
 
 // Makes a group, which starts with the given new members in the given order.
 pub fn Roster.add_group(edit self, group: G, limits: Limits = Limits {}, members: [M] = [])
     fails Refusal<G, M> {
   claim succeeds
-    == (not (old @groups).has(group)
+    == (not (old @groups.entries).has(group)
       and (old self).are_new(members)
       and limits.allows(members.size))
   claim if fails { identical(self, old self) }
@@ -132,12 +129,12 @@ pub fn Roster.add_group(edit self, group: G, limits: Limits = Limits {}, members
   claim if succeeds { @members(group) == members and @limits(group) == limits }
   claim @differs_only_in([group], old self)
 
-  if @groups.has(group) { fail Refusal<G, M>.group_exists(group) }
+  if @groups.entries.has(group) { fail Refusal<G, M>.group_exists(group) }
   @check_new(members)
   check_size<G, M>(group, limits, members.size)
 
-  set_owner(edit @owners, members, group)
-  @groups[group] = Group { serial: take_serial(edit @next_serial), limits, members }
+  set_owner(edit @owners.entries, members, group)
+  @groups.entries[group] = Group { serial: take_serial(edit @next_serial), limits, members }
 }
 
 // Changes a group's limits. Its present size has to be within the new ones.
@@ -159,7 +156,7 @@ pub fn Roster.set_limits(edit self, group: G, limits: Limits) fails Refusal<G, M
   claim @differs_only_in([group], old self)
 
   check_size<G, M>(group, limits, @group(group).members.size)
-  @groups[group].limits = limits
+  @groups.entries[group].limits = limits
 }
 
 // Places a new member in a group.
@@ -178,11 +175,11 @@ pub fn Roster.add(edit self, member: M, to: G, spot: Spot<M> = :last) fails Refu
 
   claim @differs_only_in([to], old self) and @limits(to) == (old self).limits(to)
 
-  if @owners.has(member) { fail Refusal<G, M>.member_exists(member) }
+  if @owners.entries.has(member) { fail Refusal<G, M>.member_exists(member) }
   at = @find_room(to, 1, spot)
 
-  @groups[to].members.insert(at, member)
-  @owners[member] = to
+  @groups.entries[to].members.insert(at, member)
+  @owners.entries[member] = to
 }
 
 // Removes a member from the roster, and returns the key of the group that it was in.
@@ -209,10 +206,8 @@ pub fn Roster.remove(edit self, member: M) -> ignorable G fails Refusal<G, M> {
   (group, at) = @locate(member)
   @check_growth(group, -1)
 
-  @groups[group].remove(at)
-  size = @owners.size
-  @owners.swap_remove(member)
-  free_table_room(edit @owners, edit @owners_peak, shrunk_from: size)
+  @groups.entries[group].remove(at)
+  @owners.remove(member)
   group
 }
 
@@ -253,16 +248,16 @@ pub fn Roster.move(edit self, member: M, to: G, spot: Spot<M> = :last) fails Ref
 
   (from, position) = @locate(member)
   at = if from == to {
-    find_new_position(to, @groups[to].members, position, spot)
+    find_new_position(to, @groups.entries[to].members, position, spot)
   } else {
     index = @find_room(to, 1, spot)
     @check_growth(from, -1)
     index
   }
 
-  @groups[from].remove(position)
-  @groups[to].members.insert(at, member)
-  @owners[member] = to
+  @groups.entries[from].remove(position)
+  @groups.entries[to].members.insert(at, member)
+  @owners.entries[member] = to
 }
 
 // Has two members trade places, whether or not they're in the same group. No size changes, so
@@ -293,10 +288,10 @@ pub fn Roster.swap(edit self, a: M, b: M) fails Refusal<G, M> {
     lookups_agree(self, group)
   }
 
-  @groups[group_a].members[at_a] = b
-  @groups[group_b].members[at_b] = a
-  @owners[a] = group_b
-  @owners[b] = group_a
+  @groups.entries[group_a].members[at_a] = b
+  @groups.entries[group_b].members[at_b] = a
+  @owners.entries[a] = group_b
+  @owners.entries[b] = group_a
 }
 
 // Cuts a group at a spot. The members behind it go to a new group, which has its own limits.
@@ -332,14 +327,14 @@ pub fn Roster.split(edit self, group: G, spot: Spot<M>, into: G, limits: Limits 
   claim @differs_only_in([group, into], old self)
 
   at = find_spot(group, @group(group).members, spot)
-  if @groups.has(into) { fail Refusal<G, M>.group_exists(into) }
-  count = @groups[group].members.size - at
+  if @groups.entries.has(into) { fail Refusal<G, M>.group_exists(into) }
+  count = @groups.entries[group].members.size - at
   @check_growth(group, -count)
   check_size<G, M>(into, limits, count)
 
-  members = @groups[group].split_off(at)
-  set_owner(edit @owners, members, into)
-  @groups[into] = Group { serial: take_serial(edit @next_serial), limits, members }
+  members = @groups.entries[group].split_off(at)
+  set_owner(edit @owners.entries, members, into)
+  @groups.entries[into] = Group { serial: take_serial(edit @next_serial), limits, members }
 }
 
 // Moves all of a group's members to a spot in another, and removes the group that they left.
@@ -366,9 +361,9 @@ pub fn Roster.merge(edit self, group: G, into: G, spot: Spot<M> = :last) fails R
   if group == into { fail Refusal<G, M>.into_itself(group) }
   at = @find_room(into, count, spot)
 
-  members = take_group(edit @groups, edit @groups_peak, group)
-  set_owner(edit @owners, members, into)
-  @groups[into].members.replace_range(at, at, members)
+  members = @groups.remove(group).members
+  set_owner(edit @owners.entries, members, into)
+  @groups.entries[into].members.replace_range(at, at, members)
 }
 
 // Removes a group. If it has members, `removal` says whether to refuse, to remove those too and
@@ -410,8 +405,8 @@ pub fn Roster.remove_group(edit self, group: G, removal: Removal<G> = :refuse) -
   match removal {
     :refuse if not is_empty => fail Refusal<G, M>.not_empty(group)
     :refuse | :hand_back => {
-      members = take_group(edit @groups, edit @groups_peak, group)
-      clear_owner(edit @owners, edit @owners_peak, members)
+      members = @groups.remove(group).members
+      @owners.remove_all(members)
       members
     }
     :send_to(fallback) => {
@@ -438,8 +433,8 @@ pub fn Roster.clear_group(edit self, group: G) -> ignorable List<M> fails Refusa
 
   check_size<G, M>(group, @group(group).limits, 0)
 
-  members = @groups[group].split_off(0)
-  clear_owner(edit @owners, edit @owners_peak, members)
+  members = @groups.entries[group].split_off(0)
+  @owners.remove_all(members)
   members
 }
 
@@ -448,7 +443,7 @@ fn Roster.locate(self, member: M) -> (G, Int) {
   claim succeeds == (@owner(member) is not none)
   claim if succeeds { @owner(member) == result.0 and @position(member) == result.1 }
 
-  group = @owners.get(member) else fail Refusal<G, M>.no_such_member(member)
+  group = @owners.entries.get(member) else fail Refusal<G, M>.no_such_member(member)
   (group, @position(member) else never)
 }
 
@@ -470,7 +465,7 @@ fn Roster.check_growth(self, key: G, growth: Int) {
 fn Roster.group(self, key: G) -> read Group<M> {
   from self
 
-  @groups.get(key) else fail Refusal<G, M>.no_such_group(key)
+  @groups.entries.get(key) else fail Refusal<G, M>.no_such_group(key)
 }
 
 fn Roster.check_new(self, members: [M]) {
@@ -480,35 +475,8 @@ fn Roster.check_new(self, members: [M]) {
   for at, member in members {
     invariant every other: M { seen.has(other) == members[..at].has(other) }
 
-    if @owners.has(member) { fail Refusal<G, M>.member_exists(member) }
+    if @owners.entries.has(member) { fail Refusal<G, M>.member_exists(member) }
     if not seen.add(member) { fail Refusal<G, M>.listed_twice(member) }
-  }
-}
-
-fn Group.remove(edit self, at: Int) {
-  proved require 0 <= at < @members.size
-
-  size = @members.size
-  _ = @members.remove(at)
-  @free_spare_room(shrunk_from: size)
-}
-
-fn Group.split_off(edit self, at: Int) -> List<M> {
-  proved require 0 <= at <= @members.size
-
-  size = @members.size
-  behind = @members.split_off(at)
-  @free_spare_room(shrunk_from: size)
-  behind
-}
-
-// A list keeps its room as it shrinks. Freeing that means moving the members, so this waits until
-// half of them have left.
-fn Group.free_spare_room(edit self, shrunk_from: Size) {
-  @peak = max(@peak, shrunk_from)
-  if @members.size <= @peak / 2 {
-    @members.shrink_to_fit()
-    @peak = @members.size
   }
 }
 
@@ -574,53 +542,5 @@ fn set_owner<G: Copy + Owned, M: Key + Copy + Owned>(
     }
 
     owners[member] = group
-  }
-}
-
-fn clear_owner<G: Owned, M: Key + Owned>(edit owners: Map<M, G>, edit peak: Size, members: [M]) {
-  claim every member: M {
-    if members.has(member) {
-      not owners.has(member)
-    } else {
-      identical(owners.get(member), (old owners).get(member))
-    }
-  }
-
-  size = owners.size
-  for member in members { _ = owners.swap_remove(member) }
-  free_table_room(edit owners, edit peak, shrunk_from: size)
-}
-
-// Removes a group that's known to exist, and returns its members.
-fn take_group<G: Key + Owned, M: Owned>(
-  edit groups: Map<G, Group<M>>,
-  edit peak: Size,
-  key: G,
-) -> List<M> {
-  proved require groups.has(key)
-
-  size = groups.size
-  group = groups.swap_remove(key) else never
-  free_table_room(edit groups, edit peak, shrunk_from: size)
-  group.members
-}
-
-// A table that has held no more than this keeps its room, or a key that came and went in a nearly
-// empty roster would rebuild it each time.
-const small_table_size = 32
-
-// A map keeps its room as it shrinks, and so does each copy of it. Freeing that means hashing every
-// key again, so this waits until three quarters of them have left.
-fn free_table_room<K: Key + Owned, V: Owned>(
-  edit table: Map<K, V>,
-  edit peak: Size,
-  shrunk_from: Size,
-) {
-  claim every key: K { identical(table.get(key), (old table).get(key)) }
-
-  peak = max(peak, shrunk_from)
-  if peak > small_table_size and table.size <= peak / 4 {
-    table.shrink_to_fit()
-    peak = table.size
   }
 }

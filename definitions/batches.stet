@@ -9,7 +9,9 @@ pub spec fn Roster.can_transfer(self, batch: [Transfer<G, M>]) -> Bool {
     and (every transfer in batch {
       @has_spot(transfer.to, transfer.spot, @staying(transfer.to, batch))
     })
-    and every key, group in @groups { @allows(key, @size_after(key, batch) - group.members.size) }
+    and every key, group in @groups.entries {
+      @allows(key, @size_after(key, batch) - group.members.size)
+    }
 }
 
 // This is `can_transfer`, with limits ignored.
@@ -21,8 +23,9 @@ pub spec fn Roster.can_arrange(self, batch: [Transfer<G, M>]) -> Bool {
 
 // Whether a batch's members and groups all exist, and no member moves twice.
 pub spec fn Roster.has_keys_for(self, batch: [Transfer<G, M>]) -> Bool {
-  batch.all_distinct(transfer => transfer.member)
-    and every transfer in batch { @owners.has(transfer.member) and @groups.has(transfer.to) }
+  batch.all_distinct(transfer => transfer.member) and every transfer in batch {
+    @owners.entries.has(transfer.member) and @groups.entries.has(transfer.to)
+  }
 }
 
 // Whether a group has a spot, given how many of its members stay where they are.

@@ -5,7 +5,7 @@ part of roster
 // Whether no group has been made, changed or removed, apart from those listed.
 pub spec fn Roster.differs_only_in(self, changed: [G], before: Roster<G, M>) -> Bool {
   every key: G {
-    changed.has(key) or identical(@groups.get(key), before.groups.get(key))
+    changed.has(key) or identical(@groups.entries.get(key), before.groups.entries.get(key))
   }
 }
 

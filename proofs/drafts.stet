@@ -3,26 +3,26 @@
 part of roster
 
 spec fn Roster.has_no_limits(self) -> Bool {
-  every _, group in @groups { group.limits.min == 0 and group.limits.max is none }
+  every _, group in @groups.entries { group.limits.min == 0 and group.limits.max is none }
 }
 
 // Whether the draft's groups could be put beside the untouched ones, with no member or age in both.
 spec fn Draft.is_draft_of(self, start: Roster<G, M>) -> Bool {
   @roster.has_no_limits()
     and @roster.next_serial >= start.next_serial
-    and (every key, group in @roster.groups {
+    and (every key, group in @roster.groups.entries {
       @limits.has(key) and (group.serial >= start.next_serial or start.serial(key) == group.serial)
     })
-    and every member, _ in @roster.owners { @knows_member(start, member) }
+    and every member, _ in @roster.owners.entries { @knows_member(start, member) }
 }
 
 // Whether the draft can answer for a key, since no untouched group has it.
 spec fn Draft.knows_group(self, start: Roster<G, M>, key: G) -> Bool {
-  @limits.has(key) or not start.groups.has(key)
+  @limits.has(key) or not start.groups.entries.has(key)
 }
 
 spec fn Draft.knows_member(self, start: Roster<G, M>, member: M) -> Bool {
-  if start.owners.get(member) is some(key) { @limits.has(key) } else { true }
+  if start.owners.entries.get(member) is some(key) { @limits.has(key) } else { true }
 }
 
 spec fn Draft.knows_all(self, start: Roster<G, M>, step: Step<G, M>) -> Bool {
@@ -80,7 +80,11 @@ spec fn Draft.stands_for(self, start: Roster<G, M>, whole: Roster<G, M>) -> Bool
 }
 
 spec fn Draft.owner(self, start: Roster<G, M>, member: M) -> G? {
-  if @knows_member(start, member) { @roster.owners.get(member) } else { start.owners.get(member) }
+  if @knows_member(start, member) {
+    @roster.owners.entries.get(member)
+  } else {
+    start.owners.entries.get(member)
+  }
 }
 
 spec fn Draft.limits_of(self, start: Roster<G, M>, key: G) -> Limits? {
@@ -88,7 +92,7 @@ spec fn Draft.limits_of(self, start: Roster<G, M>, key: G) -> Limits? {
 }
 
 spec fn Draft.is_within_limits(self) -> Bool {
-  every key, group in @roster.groups {
+  every key, group in @roster.groups.entries {
     @limits.get(key) is some(limits) and limits.admits(group.members.size)
   }
 }
@@ -103,10 +107,11 @@ spec fn Draft.is_report(self, report: [OwnerChange<G, M>], start: Roster<G, M>) 
 spec fn Draft.are_changes(self, report: [OwnerChange<G, M>], start: Roster<G, M>) -> Bool {
   (every member: M {
     report.map(change => change.member).count_of(member)
-      == Int(start.owners.get(member) != @owner(start, member))
+      == Int(start.owners.entries.get(member) != @owner(start, member))
   })
     and every change in report {
-      change.from == start.owners.get(change.member) and change.to == @owner(start, change.member)
+      change.from == start.owners.entries.get(change.member)
+        and change.to == @owner(start, change.member)
     }
 }
 
@@ -127,13 +132,14 @@ spec fn Draft.is_bad_size(self, refusal: Refusal<G, M>) -> Bool {
 }
 
 spec fn Draft.is_judged(self, key: G, refusals: [Refusal<G, M>]) -> Bool {
-  (@limits.get(key) is some(limits) and limits.allows(@roster.groups.get(key)?.members.size else 0))
+  (@limits.get(key) is some(limits)
+      and limits.allows(@roster.groups.entries.get(key)?.members.size else 0))
     or any refusal in refusals { refusal.sized_group() == key }
 }
 
 spec fn Draft.are_bad_sizes(self, refusals: [Refusal<G, M>]) -> Bool {
   (every refusal in refusals { @is_bad_size(refusal) })
-    and (every key, _ in @roster.groups { @is_judged(key, refusals) })
+    and (every key, _ in @roster.groups.entries { @is_judged(key, refusals) })
     and @roster.are_oldest_first(refusals)
 }
 

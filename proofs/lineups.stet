@@ -5,8 +5,8 @@ part of roster
 // Whether each entry is that member's true position.
 spec fn Roster.are_positions(self, positions: Map<M, Int>) -> Bool {
   every member, at in positions {
-    @owners.get(member) is some(key)
-      and @groups.get(key) is some(group)
+    @owners.entries.get(member) is some(key)
+      and @groups.entries.get(key) is some(group)
       and group.members.find(member) == at
   }
 }
@@ -14,7 +14,7 @@ spec fn Roster.are_positions(self, positions: Map<M, Int>) -> Bool {
 // Whether the position is known of any member of the group that a spot is beside.
 spec fn Roster.can_rank(self, key: G, spot: Spot<M>, positions: Map<M, Int>) -> Bool {
   if spot is :before(anchor) | :after(anchor) {
-    positions.has(anchor) or @owners.get(anchor) != key
+    positions.has(anchor) or @owners.entries.get(anchor) != key
   } else {
     true
   }
@@ -45,17 +45,17 @@ spec fn Roster.are_arrivals(
   transfers: Map<M, Transfer<G, M>>,
 ) -> Bool {
   (every member, transfer in transfers {
-    @owners.get(member) is some(from) and arrivals.has(from) and arrivals.has(transfer.to)
+    @owners.entries.get(member) is some(from) and arrivals.has(from) and arrivals.has(transfer.to)
   })
     and every key, members in arrivals {
-      @groups.has(key) and arrives_once(members, key, transfers)
+      @groups.entries.has(key) and arrives_once(members, key, transfers)
     }
 }
 
 // Whether the other groups lose nobody, and only gain members at their ends.
 spec fn Roster.are_rearranged(self, keys: Set<G>, transfers: Map<M, Transfer<G, M>>) -> Bool {
   every member, transfer in transfers {
-    @owners.get(member) is some(from)
+    @owners.entries.get(member) is some(from)
       and keys.has(from)
       and (transfer.spot is :last or keys.has(transfer.to))
   }
@@ -73,7 +73,7 @@ spec fn arrives_once<G: Key + Owned, M: Key + Owned>(
 
 // All that a group will hold, once its lineup is stored.
 spec fn Roster.lined_up(self, key: G, lineup: Lineup<M>) -> [M] {
-  group = @groups.get(key) else return []
+  group = @groups.entries.get(key) else return []
   lineup.applied_to(group.members)
 }
 
@@ -97,7 +97,7 @@ spec fn Roster.is_lineup(self, key: G, transfers: Map<M, Transfer<G, M>>, lineup
       == if transfers.get(member) is some(transfer) {
         Int(transfer.to == key)
       } else {
-        Int(@owners.get(member) == key)
+        Int(@owners.entries.get(member) == key)
       }
   }
 }
@@ -109,17 +109,17 @@ spec fn Roster.are_lineups(
   transfers: Map<M, Transfer<G, M>>,
 ) -> Bool {
   (every member, transfer in transfers {
-    @owners.get(member) is some(from) and lineups.has(from) and lineups.has(transfer.to)
+    @owners.entries.get(member) is some(from) and lineups.has(from) and lineups.has(transfer.to)
   })
     and every key, lineup in lineups {
-      @groups.get(key) is some(group)
+      @groups.entries.get(key) is some(group)
         and group.limits.admits(@lined_up(key, lineup).size)
         and @is_lineup(key, transfers, @lined_up(key, lineup))
     }
 }
 
 spec fn Roster.owner_after(self, member: M, transfers: Map<M, Transfer<G, M>>) -> G? {
-  if transfers.get(member) is some(transfer) { transfer.to } else { @owners.get(member) }
+  if transfers.get(member) is some(transfer) { transfer.to } else { @owners.entries.get(member) }
 }
 
 // Whether the lineups and their members' owners are stored, and the other groups are as they were.
@@ -133,7 +133,7 @@ spec fn Roster.has_stored(
     if lineups.get(key) is some(lineup) {
       @held_by(key) == before.lined_up(key, lineup)
     } else {
-      identical(@groups.get(key), before.groups.get(key))
+      identical(@groups.entries.get(key), before.groups.entries.get(key))
     }
   }
 }
@@ -165,7 +165,9 @@ proof fn staying_is_counted<G: Key + Copy + Owned, M: Key + Copy + Owned>(
 // Whether this is a member, with the age of its group and its position there.
 spec fn Roster.is_origin(self, origin: (M, Int, Int)) -> Bool {
   (member, serial, position) = origin
-  @owners.get(member) is some(key) and @serial(key) == serial and @position(member) == position
+  @owners.entries.get(member) is some(key)
+    and @serial(key) == serial
+    and @position(member) == position
 }
 
 proof fn origins_are_ranked<G: Key + Copy + Owned, M: Key + Copy + Owned>(

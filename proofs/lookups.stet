@@ -18,15 +18,17 @@ proof fn sizes_add_up<G: Key + Copy + Owned, M: Key + Copy + Owned>(
   keys: [G],
 ) {
   require every key: G { keys.count_of(key) == Int(roster.members(key) is not none) }
-  claim keys.sum(key => roster.held_by(key).size) == roster.owners.size
+  claim keys.sum(key => roster.held_by(key).size) == roster.owners.entries.size
 
   spec everyone = roster.held_by_all(keys)
-  prove every member: M { everyone.count_of(member) == Int(roster.owners.has(member)) } by {
+  prove every member: M {
+    everyone.count_of(member) == Int(roster.owners.entries.has(member))
+  } by {
     counted_with_its_group(roster, keys, member)
   }
 
-  keys_are_listed_once(roster.owners)
-  same_counts_same_size(everyone, roster.owners.keys())
+  keys_are_listed_once(roster.owners.entries)
+  same_counts_same_size(everyone, roster.owners.entries.keys())
 }
 
 proof fn keys_are_listed_once<K: Key + Copy + Owned, V: Owned>(table: Map<K, V>) {
@@ -40,7 +42,7 @@ proof fn same_counts_same_size<M: Exact>(a: [M], b: [M]) {
 
 spec fn Roster.held_by_all(self, keys: [G]) -> [M] {
   claim result.size == keys.sum(key => @held_by(key).size)
-  claim every member in result { @owners.keys().has(member) }
+  claim every member in result { @owners.entries.keys().has(member) }
 
   last = keys.last() else return []
   @held_by_all(keys[..keys.size - 1]) + @held_by(last)

@@ -14,7 +14,8 @@ spec fn Roster.is_enough_for(self, step: Step<G, M>, whole: Roster<G, M>) -> Boo
 }
 
 spec fn Roster.is_part_of(self, whole: Roster<G, M>) -> Bool {
-  @next_serial == whole.next_serial and every key, _ in @groups { whole.has_same_group(self, key) }
+  @next_serial == whole.next_serial
+    and every key, _ in @groups.entries { whole.has_same_group(self, key) }
 }
 
 // Whether `whole` has the keys that a batch names just where this does.
@@ -33,7 +34,7 @@ spec fn Roster.has_changed_as(
   next_part: Roster<G, M>,
 ) -> Bool {
   every key: G {
-    if part.groups.has(key) or next_part.groups.has(key) {
+    if part.groups.entries.has(key) or next_part.groups.entries.has(key) {
       @has_same_group(next_part, key)
     } else {
       @has_same_group(whole, key)
@@ -48,7 +49,11 @@ proof fn owners_agree<G: Key + Copy + Owned, M: Key + Copy + Owned>(
   require part.is_part_of(whole)
   claim every member: M {
     part.owner(member)
-      == if whole.owner(member) is some(key) and part.groups.has(key) { some(key) } else { none }
+      == if whole.owner(member) is some(key) and part.groups.entries.has(key) {
+        some(key)
+      } else {
+        none
+      }
   }
 }
 
@@ -100,7 +105,7 @@ proof fn same_result<G: Key + Copy + Owned, M: Key + Copy + Owned>(
   owners_agree(part, whole)
   prove every key: G {
     next.members(key)
-      == if part.groups.has(key) or next_part.groups.has(key) {
+      == if part.groups.entries.has(key) or next_part.groups.entries.has(key) {
         next_part.members(key)
       } else {
         whole.members(key)
@@ -128,10 +133,10 @@ proof fn same_lineup<G: Key + Copy + Owned, M: Key + Copy + Owned>(
   require part.is_enough_for_batch(batch, whole), part.can_arrange(batch)
   require next_part.has_transferred(batch, part), next.has_transferred(batch, whole)
   claim next.held_by(key)
-    == if part.groups.has(key) { next_part.held_by(key) } else { whole.held_by(key) }
+    == if part.groups.entries.has(key) { next_part.held_by(key) } else { whole.held_by(key) }
 
   owners_agree(part, whole)
-  if part.groups.has(key) {
+  if part.groups.entries.has(key) {
     prove every a: M {
       every b: M {
         if next.owner(a) == key and next.owner(b) == key {

@@ -11,8 +11,8 @@ spec fn Roster.is_in_order(self, batch: [Transfer<G, M>], lineup: [M]) -> Bool {
 
 // Whether a seat says where its member came from, and is ranked for where it goes.
 spec fn Roster.is_seat(self, key: G, batch: [Transfer<G, M>], seat: Seat<M>) -> Bool {
-  @owners.get(seat.member) is some(from)
-    and @groups.get(from)?.serial == seat.serial
+  @owners.entries.get(seat.member) is some(from)
+    and @groups.entries.get(from)?.serial == seat.serial
     and @position(seat.member) == seat.position
     and if spot_of(batch, seat.member) is some(spot) {
       @is_rank_of(key, batch, spot, seat.rank)

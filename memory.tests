@@ -30,7 +30,7 @@ test "no group keeps room for many more members than it holds" (seed: u32) {
   for new_key in 1..=1 + rng.below(20) { churn(edit rng, edit files, new_key) }
 
   // A list doesn't tell its capacity, but only allocates when it's asked for room that it lacks.
-  for _, edit group in files.groups {
+  for _, edit group in files.groups.entries {
     too_much = 4 * group.members.size + 16
     expect sim.bytes_allocated(() => group.members.reserve(too_much)) > 0
   }
@@ -89,6 +89,6 @@ test "a roster and its copy take memory for what it holds, however the others le
     expect bytes_of_copy(files) <= 4 * bytes_of_copy(rebuilt(files)) + 2_000
   }
 
-  expect sim.bytes_allocated(() => files.owners.reserve(8 * files.member_count() + 128)) > 0
-  expect sim.bytes_allocated(() => files.groups.reserve(8 * files.group_count() + 128)) > 0
+  expect sim.bytes_allocated(() => files.owners.entries.reserve(8 * files.member_count() + 128)) > 0
+  expect sim.bytes_allocated(() => files.groups.entries.reserve(8 * files.group_count() + 128)) > 0
 }
