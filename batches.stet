@@ -251,29 +251,30 @@ fn Roster.positions(self, wanted: Set<M>) -> Map<M, Int> {
   positions
 }
 
+// Where a member was before the batch: the age of its group, and its position there.
+type Origin<M: Owned> { member: M, serial: Int, position: Int }
+
+fn Roster.origin(self, member: M, positions: Map<M, Int>) -> Origin<M> {
+  proved require @are_positions(positions), positions.has(member)
+
+  serial = @groups.entries[@owners.entries[member]].serial
+  Origin { member, serial, position: positions[member] }
+}
+
 // Puts members in the order that they have now, with those from an older group first.
 fn Roster.in_sequence(self, members: [M], positions: Map<M, Int>) -> List<M> {
-  proved require @are_positions(positions), every member in members { positions.has(member) }
-  claim is_permutation(result, members)
-  claim every i, later in result {
-    every j in 0..i { not @comes_before(later, result[j]) }
-  }
+  proved require @are_positions(positions)
+  proved require every member in members { positions.has(member) and members.count_of(member) == 1 }
+  claim is_permutation(result, members) and @is_in_sequence(result)
 
-  var origins = members.map(
-    member => (member, @groups.entries[@owners.entries[member]].serial, positions[member])
-  )
+  var origins = members.map(member => @origin(member, positions))
   prove every origin in origins { @is_origin(origin) }
+  prove origins.map(origin => origin.member) == members
   spec unsorted = origins
-  origins.sort_by(((_, serial, position)) => (serial, position))
-  proof permutation_map(origins, unsorted, origin => origin.0)
-  prove every origin in origins { @is_origin(origin) }
-  prove every i, later in origins {
-    every j in 0..i { not @comes_before(later.0, origins[j].0) }
-  } by {
-    origins_are_ranked(self, later, origins[j])
-  }
-
-  origins.map(origin => origin.0)
+  origins.sort_by(origin => (origin.serial, origin.position))
+  proof permutation_map(origins, unsorted, origin => origin.member)
+  proof sorted_origins_are_in_sequence(self, members, origins)
+  origins.map(origin => origin.member)
 }
 
 // A rank orders a group's members and spots from front to back. It's a position in the group as it
@@ -285,8 +286,8 @@ const front_side = 1
 const own_side = 2
 const back_side = 3
 
-// A lineup is sorted by rank, and then by the group and the position that each member came from.
-type Seat<M: Owned> { member: M, rank: Rank, serial: Int, position: Int }
+// A lineup is sorted by rank, and then by origin.
+type Seat<M: Owned> { rank: Rank, origin: Origin<M> }
 
 // Returns a group's members as they'll be after the batch.
 fn Roster.line_up(
@@ -327,39 +328,42 @@ fn Roster.line_up(
   var seats = List<Seat<M>>()
   for position, member in group.members {
     invariant every seat in seats { @is_seat(key, batch, seat) }
-    invariant every index, seat in seats { is_numbered(group.members, batch, index, seat.position) }
+    invariant every index, seat in seats {
+      is_numbered(group.members, batch, index, seat.origin.position)
+    }
+
     invariant seats.size == staying_in_first(group.members, position, batch)
     invariant seats.size == group.members[..position].count(other => not transfers.has(other))
     invariant every other: M {
-      seats.map(seat => seat.member).count_of(other)
+      seats.map(seat => seat.origin.member).count_of(other)
         == if transfers.has(other) { 0 } else { group.members[..position].count_of(other) }
     }
 
     if transfers.has(member) { continue }
-    seats.push(Seat { member, rank: (position, own_side), serial: group.serial, position })
+    origin = Origin { member, serial: group.serial, position }
+    seats.push(Seat { rank: (position, own_side), origin })
   }
 
-  staying = seats.map(seat => seat.position)
+  staying = seats.map(seat => seat.origin.position)
   prove every index, at in staying { is_numbered(group.members, batch, index, at) }
   prove is_numbered(group.members, batch, staying.size, group.members.size)
-  spec seated = seats.map(seat => seat.member)
+  spec seated = seats.map(seat => seat.origin.member)
   for at, member in arrivals {
     invariant every seat in seats { @is_seat(key, batch, seat) }
-    invariant seats.map(seat => seat.member) == seated + arrivals[..at]
+    invariant seats.map(seat => seat.origin.member) == seated + arrivals[..at]
     invariant every other in arrivals[..at] { @has_spot(key, transfers[other].spot, staying.size) }
 
     spot = transfers[member].spot
     rank = @rank(key, spot, staying, positions) else fail Refusal<G, M>.no_such_spot(key, spot)
     prove @is_rank_of(key, batch, spot, rank)
-    serial = @groups.entries[@owners.entries[member]].serial
-    seats.push(Seat { member, rank, serial, position: positions[member] })
+    seats.push(Seat { rank, origin: @origin(member, positions) })
   }
 
   spec unsorted = seats
-  seats.sort_by(seat => (seat.rank, seat.serial, seat.position))
-  proof permutation_map(seats, unsorted, seat => seat.member)
+  seats.sort_by(seat => (seat.rank, seat.origin.serial, seat.origin.position))
+  proof permutation_map(seats, unsorted, seat => seat.origin.member)
   proof sorted_seats_are_in_order(self, key, batch, seats)
-  seats.map(seat => seat.member)
+  seats.map(seat => seat.origin.member)
 }
 
 // Returns none if the group has no such spot. `staying` has the positions of those that don't move.

@@ -162,23 +162,6 @@ proof fn staying_is_counted<G: Key + Copy + Owned, M: Key + Copy + Owned>(
   }
 }
 
-// Whether this is a member, with the age of its group and its position there.
-spec fn Roster.is_origin(self, origin: (M, Int, Int)) -> Bool {
-  (member, serial, position) = origin
-  @owners.entries.get(member) is some(key)
-    and @serial(key) == serial
-    and @position(member) == position
-}
-
-proof fn origins_are_ranked<G: Key + Copy + Owned, M: Key + Copy + Owned>(
-  roster: Roster<G, M>,
-  a: (M, Int, Int),
-  b: (M, Int, Int),
-) {
-  require roster.is_origin(a), roster.is_origin(b)
-  claim if roster.comes_before(a.0, b.0) { a.1 < b.1 or (a.1 == b.1 and a.2 < b.2) }
-}
-
 // A group that isn't rearranged has its own members first, and then its arrivals in sequence.
 proof fn tail_completes_lineup<G: Key + Copy + Owned, M: Key + Copy + Owned>(
   roster: Roster<G, M>,
@@ -189,9 +172,7 @@ proof fn tail_completes_lineup<G: Key + Copy + Owned, M: Key + Copy + Owned>(
 ) {
   require roster.is_plan_for(plan, batch), not plan.rearranged.has(key)
   require plan.arrivals.get(key) is some(arrivals) and is_permutation(tail, arrivals)
-  require every i, later in tail {
-    every j in 0..i { not roster.comes_before(later, tail[j]) }
-  }
+  require roster.is_in_sequence(tail)
 
   spec members = roster.held_by(key) + tail
   claim roster.is_lineup(key, plan.transfers, members) and roster.is_in_order(batch, members)
@@ -227,9 +208,7 @@ proof fn tail_is_in_order<G: Key + Copy + Owned, M: Key + Copy + Owned>(
 
   require every member in held { spot_of(batch, member) is none }
   require every member in tail { spot_of(batch, member) is some(:last) }
-  require every i, later in tail {
-    every j in 0..i { not roster.comes_before(later, tail[j]) }
-  }
+  require roster.is_in_sequence(tail)
 
   claim roster.is_in_order(batch, held + tail)
 
@@ -247,7 +226,7 @@ proof fn tail_is_in_order<G: Key + Copy + Owned, M: Key + Copy + Owned>(
       prove later == tail[i - held.size] and members[j] == held[j]
     } else {
       prove later == tail[i - held.size] and members[j] == tail[j - held.size]
-      prove not roster.comes_before(tail[i - held.size], tail[j - held.size])
+      prove roster.comes_before(tail[j - held.size], tail[i - held.size])
     }
   }
 }

@@ -1,4 +1,5 @@
-// The lemmas which show that sorting a group's seats puts each member where it belongs.
+// The lemmas which show that sorting origins, or a group's seats, puts each member where it
+// belongs.
 
 part of roster
 
@@ -9,15 +10,60 @@ spec fn Roster.is_in_order(self, batch: [Transfer<G, M>], lineup: [M]) -> Bool {
   }
 }
 
+// Whether this is a member, with the age of its group and its position there.
+spec fn Roster.is_origin(self, origin: Origin<M>) -> Bool {
+  @owners.entries.get(origin.member) is some(from)
+    and @groups.entries.get(from)?.serial == origin.serial
+    and @position(origin.member) == origin.position
+}
+
+spec fn Origin.sorts_before(self, other: Origin<M>) -> Bool {
+  (@serial, @position) < (other.serial, other.position)
+}
+
+// Two members never tie, since no two groups are the same age.
+proof fn origins_are_ranked<G: Key + Copy + Owned, M: Key + Copy + Owned>(
+  roster: Roster<G, M>,
+  a: Origin<M>,
+  b: Origin<M>,
+) {
+  require roster.is_origin(a), roster.is_origin(b), a.member != b.member, not b.sorts_before(a)
+  claim roster.comes_before(a.member, b.member)
+}
+
+proof fn sorted_origins_are_in_sequence<G: Key + Copy + Owned, M: Key + Copy + Owned>(
+  roster: Roster<G, M>,
+  members: [M],
+  origins: [Origin<M>],
+) {
+  spec sorted = origins.map(origin => origin.member)
+
+  require is_permutation(sorted, members), every member in members { members.count_of(member) == 1 }
+  require every origin in origins { roster.is_origin(origin) }
+  require every i, later in origins {
+    every j in 0..i { not later.sorts_before(origins[j]) }
+  }
+
+  claim roster.is_in_sequence(sorted)
+
+  prove every i, later in sorted {
+    every j in 0..i { roster.comes_before(sorted[j], later) }
+  } by {
+    // A member that was there twice would be counted twice, in `members` too.
+    permutation_count_of(sorted, members, later)
+    if sorted[j] == later { count_of_repeated(sorted, j, i) }
+    origins_are_ranked(roster, origins[j], origins[i])
+  }
+}
+
 // Whether a seat says where its member came from, and is ranked for where it goes.
 spec fn Roster.is_seat(self, key: G, batch: [Transfer<G, M>], seat: Seat<M>) -> Bool {
-  @owners.entries.get(seat.member) is some(from)
-    and @groups.entries.get(from)?.serial == seat.serial
-    and @position(seat.member) == seat.position
-    and if spot_of(batch, seat.member) is some(spot) {
+  @is_origin(seat.origin)
+    and if spot_of(batch, seat.origin.member) is some(spot) {
       @is_rank_of(key, batch, spot, seat.rank)
     } else {
-      from == key and seat.rank == (seat.position, own_side)
+      @owners.entries.get(seat.origin.member) == key
+        and seat.rank == (seat.origin.position, own_side)
     }
 }
 
@@ -111,7 +157,7 @@ proof fn spots_are_ranked<G: Key + Copy + Owned, M: Key + Copy + Owned>(
 }
 
 spec fn Seat.sorts_before(self, other: Seat<M>) -> Bool {
-  (@rank, @serial, @position) < (other.rank, other.serial, other.position)
+  @rank < other.rank or (@rank == other.rank and @origin.sorts_before(other.origin))
 }
 
 proof fn seats_are_ranked<G: Key + Copy + Owned, M: Key + Copy + Owned>(
@@ -122,11 +168,11 @@ proof fn seats_are_ranked<G: Key + Copy + Owned, M: Key + Copy + Owned>(
   b: Seat<M>,
 ) {
   require roster.is_seat(key, batch, a), roster.is_seat(key, batch, b)
-  require roster.belongs_ahead(batch, a.member, b.member)
+  require roster.belongs_ahead(batch, a.origin.member, b.origin.member)
   claim a.sorts_before(b)
 
-  if spot_of(batch, a.member) is some(one) {
-    if spot_of(batch, b.member) is some(other) {
+  if spot_of(batch, a.origin.member) is some(one) {
+    if spot_of(batch, b.origin.member) is some(other) {
       if one != other {
         spots_are_ranked(roster, key, batch, one, a.rank, other, b.rank)
       } else {
@@ -134,10 +180,10 @@ proof fn seats_are_ranked<G: Key + Copy + Owned, M: Key + Copy + Owned>(
         prove a.rank == b.rank
       }
     } else {
-      rank_divides(roster, key, batch, one, a.rank, b.member, b.position)
+      rank_divides(roster, key, batch, one, a.rank, b.origin.member, b.origin.position)
     }
-  } else if spot_of(batch, b.member) is some(other) {
-    rank_divides(roster, key, batch, other, b.rank, a.member, a.position)
+  } else if spot_of(batch, b.origin.member) is some(other) {
+    rank_divides(roster, key, batch, other, b.rank, a.origin.member, a.origin.position)
   }
 }
 
@@ -152,11 +198,11 @@ proof fn sorted_seats_are_in_order<G: Key + Copy + Owned, M: Key + Copy + Owned>
     every j in 0..i { not later.sorts_before(seats[j]) }
   }
 
-  claim roster.is_in_order(batch, seats.map(seat => seat.member))
+  claim roster.is_in_order(batch, seats.map(seat => seat.origin.member))
 
   prove every i, later in seats {
     every j in 0..i {
-      not roster.belongs_ahead(batch, later.member, seats[j].member)
+      not roster.belongs_ahead(batch, later.origin.member, seats[j].origin.member)
     }
   } by {
     seats_are_ranked(roster, key, batch, later, seats[j])
