@@ -1,5 +1,8 @@
-// Batches of transfers. A batch works out the new lineup of each group that it touches, checks
-// those against the limits, and only then stores them.
+// Batches of transfers. A batch works out an update for each group that it touches, checks those
+// against the limits, and only then stores them.
+//
+// A group's lineup is the whole list of its members after the batch. A tail is just those who go
+// behind its present members.
 
 part of roster
 
@@ -39,9 +42,9 @@ pub fn Roster.transfer(edit self, batch: [Transfer<G, M>]) fails Refusal<G, M> {
   claim @has_limits_of(old self)
 
   plan = @plan(batch)
-  lineups = @line_up_all(batch, plan)
-  spec stored = lineups
-  @store(plan.transfers, lineups)
+  updates = @checked_updates(batch, plan)
+  spec stored = updates
+  @store(plan.transfers, updates)
   proof all_are_in_place(old self, self, batch, plan.transfers, stored)
   proof order_is_kept(old self, self, batch, plan.transfers)
   proof older_groups_go_first(old self, self, batch, plan.transfers)
@@ -102,15 +105,13 @@ pub fn Roster.move_all(edit self, members: [M], to: G, spot: Spot<M> = :last) fa
 
 // A batch, by member and by group. `arrivals` has each group that's touched, even if its members
 // only leave. `rearranged` has those that a member leaves, or joins at a spot other than `:last`.
+// `positions` has those of the members that the batch names.
 type Plan<G: Key + Owned, M: Key + Owned> {
   transfers: Map<M, Transfer<G, M>>,
   arrivals: Map<G, List<M>>,
   rearranged: Set<G>,
+  positions: Map<M, Int>,
 }
-
-// A group's members after a batch. If it isn't rearranged, this only has those who go behind its
-// present members, so that a batch spends no time on those.
-type Lineup<M: Owned> = whole(List<M>) | tail(List<M>)
 
 fn Roster.plan(self, batch: [Transfer<G, M>]) -> Plan<G, M> {
   claim succeeds == @has_keys_for(batch)
@@ -139,66 +140,7 @@ fn Roster.plan(self, batch: [Transfer<G, M>]) -> Plan<G, M> {
     if transfer.spot is not :last { rearranged.add(transfer.to) }
   }
 
-  Plan { transfers, arrivals, rearranged }
-}
-
-// Returns the new lineup of each group that the batch touches, if all are within their limits.
-fn Roster.line_up_all(self, batch: [Transfer<G, M>], plan: Plan<G, M>) -> Map<G, Lineup<M>> {
-  proved require @has_keys_for(batch), @is_plan_for(plan, batch)
-  claim succeeds == @can_transfer(batch)
-  claim if fails refusal { @is_bad_batch(refusal, batch) }
-  claim if succeeds { @are_lineups(result, plan.transfers) }
-  claim if succeeds {
-    every key, lineup in result { @is_in_order(batch, @lined_up(key, lineup)) }
-  }
-
-  positions = @positions(@named_members(batch))
-  proof staying_is_counted(self, batch, plan)
-
-  var lineups = Map<G, Lineup<M>>()
-  for key, arrivals in plan.arrivals {
-    invariant every other: G {
-      lineups.has(other) == (plan.arrivals.has(other) and not _rest.has(other))
-    }
-
-    invariant every other, done in lineups {
-      @is_lineup(other, plan.transfers, @lined_up(other, done))
-        and @groups.entries[other].limits.allows(@lined_up(other, done).size)
-    }
-
-    invariant every other, done in lineups {
-      @lined_up(other, done).size == @size_after(other, batch)
-    }
-
-    invariant every transfer in batch {
-      not lineups.has(transfer.to)
-        or @has_spot(transfer.to, transfer.spot, @staying(transfer.to, batch))
-    }
-
-    // Each lineup is put in order by itself, since a spot only concerns its own group.
-    invariant every other, done in lineups { @is_in_order(batch, @lined_up(other, done)) }
-
-    prove every member in arrivals {
-      plan.transfers.get(member) is some(transfer)
-        and batch.has(transfer)
-        and transfer.member == member
-        and transfer.to == key
-    }
-
-    prove every member in arrivals { positions.has(member) }
-    if plan.rearranged.has(key) {
-      members = @line_up(key, arrivals, plan.transfers, positions, proof_only(batch))
-      check_size<G, M>(key, @groups.entries[key].limits, members.size)
-      lineups[key] = :whole(members)
-    } else {
-      tail = @in_sequence(arrivals, positions)
-      proof tail_completes_lineup(self, key, batch, plan, tail)
-      @check_growth(key, tail.size)
-      lineups[key] = :tail(tail)
-    }
-  }
-
-  lineups
+  Plan { transfers, arrivals, rearranged, positions: @positions(@named_members(batch)) }
 }
 
 // Returns the members that move, and those that a spot is beside. A spot beside a member of another
@@ -251,6 +193,82 @@ fn Roster.positions(self, wanted: Set<M>) -> Map<M, Int> {
   positions
 }
 
+// What a batch does to one group. If that isn't rearranged, it only gets a tail, so that the batch
+// spends no time on its present members.
+type Update<M: Owned> = rearrange(lineup: List<M>) | append(tail: List<M>)
+
+fn Update.size_after(self, size: Size) -> Int {
+  match self {
+    :rearrange(lineup) => lineup.size
+    :append(tail) => size + tail.size
+  }
+}
+
+// Returns the update of each group that the batch touches, if all end within their limits.
+fn Roster.checked_updates(self, batch: [Transfer<G, M>], plan: Plan<G, M>) -> Map<G, Update<M>> {
+  proved require @has_keys_for(batch), @is_plan_for(plan, batch)
+  claim succeeds == @can_transfer(batch)
+  claim if fails refusal { @is_bad_batch(refusal, batch) }
+  claim if succeeds { @are_updates(result, plan.transfers) }
+  claim if succeeds {
+    every key, update in result { @is_in_order(batch, @lineup_after(key, update)) }
+  }
+
+  proof staying_is_counted(self, batch, plan)
+
+  var updates = Map<G, Update<M>>()
+  for key, arrivals in plan.arrivals {
+    invariant every other: G {
+      updates.has(other) == (plan.arrivals.has(other) and not _rest.has(other))
+    }
+
+    invariant every other, done in updates {
+      @is_update(other, done, batch, plan.transfers)
+        and @groups.entries[other].limits.admits(@size_after(other, batch))
+    }
+
+    invariant every transfer in batch {
+      not updates.has(transfer.to)
+        or @has_spot(transfer.to, transfer.spot, @staying(transfer.to, batch))
+    }
+
+    group = @groups.entries[key]
+    update = @update(key, arrivals, plan, proof_only(batch))
+    check_size<G, M>(key, group.limits, update.size_after(group.members.size))
+    updates[key] = update
+  }
+
+  updates
+}
+
+// Returns one group's update, whatever its limits are.
+fn Roster.update(
+  self,
+  key: G,
+  arrivals: [M],
+  plan: Plan<G, M>,
+  batch: ProofOnly<List<Transfer<G, M>>>,
+) -> Update<M> {
+  proved require @is_plan_for(plan, batch)
+  proved require plan.arrivals.get(key) is some(planned) and planned == arrivals
+  claim succeeds == every transfer in batch {
+    transfer.to != key or @has_spot(key, transfer.spot, @staying(key, batch))
+  }
+
+  claim if fails refusal { @is_bad_batch(refusal, batch) }
+  claim if succeeds { @is_update(key, result, batch, plan.transfers) }
+
+  proof staying_is_counted(self, batch, plan)
+  proof arrivals_are_planned(self, key, batch, plan)
+  if plan.rearranged.has(key) {
+    return :rearrange(@line_up(key, arrivals, plan.transfers, plan.positions, batch))
+  }
+
+  tail = @in_sequence(arrivals, plan.positions)
+  proof tail_completes_lineup(self, key, batch, plan, tail)
+  :append(tail)
+}
+
 // Where a member was before the batch: the age of its group, and its position there.
 type Origin<M: Owned> { member: M, serial: Int, position: Int }
 
@@ -289,7 +307,7 @@ const back_side = 3
 // A lineup is sorted by rank, and then by origin.
 type Seat<M: Owned> { rank: Rank, origin: Origin<M> }
 
-// Returns a group's members as they'll be after the batch.
+// Returns a group's lineup.
 fn Roster.line_up(
   self,
   key: G,
@@ -384,44 +402,44 @@ fn Roster.rank(self, key: G, spot: Spot<M>, staying: [Int], positions: Map<M, In
 }
 
 // This is the only part of a batch that edits the roster, and it can't fail.
-fn Roster.store(edit self, transfers: Map<M, Transfer<G, M>>, take lineups: Map<G, Lineup<M>>) {
-  proved require @are_lineups(lineups, transfers)
-  claim @has_stored(old self, transfers, old lineups)
+fn Roster.store(edit self, transfers: Map<M, Transfer<G, M>>, take updates: Map<G, Update<M>>) {
+  proved require @are_updates(updates, transfers)
+  claim @has_stored(old self, transfers, old updates)
   claim @has_limits_of(old self) and @keeps_group_order_of(old self)
 
-  store_lineups(edit @groups.entries, lineups)
+  store_updates(edit @groups.entries, updates)
   store_owners(edit @owners.entries, transfers)
 }
 
-fn store_lineups<G: Key + Owned, M: Owned>(
+fn store_updates<G: Key + Owned, M: Owned>(
   edit groups: Map<G, Group<M>>,
-  take lineups: Map<G, Lineup<M>>,
+  take updates: Map<G, Update<M>>,
 ) {
-  proved require every key, _ in lineups { groups.has(key) }
+  proved require every key, _ in updates { groups.has(key) }
   claim every key: G {
-    if (old lineups).get(key) is some(lineup) {
+    if (old updates).get(key) is some(update) {
       (old groups).get(key) is some(was)
         and groups.get(key) is some(now)
-        and now.has_lineup(lineup, was)
+        and now.has_update(update, was)
     } else {
       identical(groups.get(key), (old groups).get(key))
     }
   }
 
-  for key, edit lineup in lineups {
+  for key, edit update in updates {
     invariant every other: G {
-      if (old lineups).get(other) is some(done) and not _rest.has(other) {
+      if (old updates).get(other) is some(done) and not _rest.has(other) {
         (old groups).get(other) is some(was)
           and groups.get(other) is some(now)
-          and now.has_lineup(done, was)
+          and now.has_update(done, was)
       } else {
         identical(groups.get(other), (old groups).get(other))
       }
     }
 
-    match edit lineup {
-      :whole(members) => groups[key].members = members.take()
-      :tail(members) => groups[key].members.append(members.take())
+    match edit update {
+      :rearrange(lineup) => groups[key].members = lineup.take()
+      :append(tail) => groups[key].members.append(tail.take())
     }
   }
 }

@@ -24,6 +24,10 @@ spec fn Roster.is_plan_for(self, plan: Plan<G, M>, batch: [Transfer<G, M>]) -> B
   is_index_of(plan.transfers, batch)
     and @are_arrivals(plan.arrivals, plan.transfers)
     and @are_rearranged(plan.rearranged, plan.transfers)
+    and @are_positions(plan.positions)
+    and (every transfer in batch {
+      plan.positions.has(transfer.member) and @can_rank(transfer.to, transfer.spot, plan.positions)
+    })
     and every key: G {
       (plan.arrivals.get(key)?.size else 0) == batch.count(transfer => transfer.to == key)
     }
@@ -71,21 +75,21 @@ spec fn arrives_once<G: Key + Owned, M: Key + Owned>(
   }
 }
 
-// All that a group will hold, once its lineup is stored.
-spec fn Roster.lined_up(self, key: G, lineup: Lineup<M>) -> [M] {
+// All that a group will hold, once its update is stored.
+spec fn Roster.lineup_after(self, key: G, update: Update<M>) -> [M] {
   group = @groups.entries.get(key) else return []
-  lineup.applied_to(group.members)
+  update.applied_to(group.members)
 }
 
-spec fn Lineup.applied_to(self, held: [M]) -> [M] {
+spec fn Update.applied_to(self, held: [M]) -> [M] {
   match self {
-    :whole(members) => members
-    :tail(members) => held + members
+    :rearrange(lineup) => lineup
+    :append(tail) => held + tail
   }
 }
 
-spec fn Group.has_lineup(self, lineup: Lineup<M>, was: Group<M>) -> Bool {
-  identical(@members, lineup.applied_to(was.members))
+spec fn Group.has_update(self, update: Update<M>, was: Group<M>) -> Bool {
+  identical(@members, update.applied_to(was.members))
     and @serial == was.serial
     and @limits == was.limits
 }
@@ -102,19 +106,33 @@ spec fn Roster.is_lineup(self, key: G, transfers: Map<M, Transfer<G, M>>, lineup
   }
 }
 
-// Whether each group that's touched has a lineup, which is within its limits.
-spec fn Roster.are_lineups(
+// Whether an update leaves a group with just the lineup that the batch asks for.
+spec fn Roster.is_update(
   self,
-  lineups: Map<G, Lineup<M>>,
+  key: G,
+  update: Update<M>,
+  batch: [Transfer<G, M>],
+  transfers: Map<M, Transfer<G, M>>,
+) -> Bool {
+  lineup = @lineup_after(key, update)
+  @is_lineup(key, transfers, lineup)
+    and lineup.size == @size_after(key, batch)
+    and @is_in_order(batch, lineup)
+}
+
+// Whether each group that's touched has an update, which leaves it within its limits.
+spec fn Roster.are_updates(
+  self,
+  updates: Map<G, Update<M>>,
   transfers: Map<M, Transfer<G, M>>,
 ) -> Bool {
   (every member, transfer in transfers {
-    @owners.entries.get(member) is some(from) and lineups.has(from) and lineups.has(transfer.to)
+    @owners.entries.get(member) is some(from) and updates.has(from) and updates.has(transfer.to)
   })
-    and every key, lineup in lineups {
+    and every key, update in updates {
       @groups.entries.get(key) is some(group)
-        and group.limits.admits(@lined_up(key, lineup).size)
-        and @is_lineup(key, transfers, @lined_up(key, lineup))
+        and group.limits.admits(@lineup_after(key, update).size)
+        and @is_lineup(key, transfers, @lineup_after(key, update))
     }
 }
 
@@ -122,16 +140,16 @@ spec fn Roster.owner_after(self, member: M, transfers: Map<M, Transfer<G, M>>) -
   if transfers.get(member) is some(transfer) { transfer.to } else { @owners.entries.get(member) }
 }
 
-// Whether the lineups and their members' owners are stored, and the other groups are as they were.
+// Whether the updates and their members' owners are stored, and the other groups are as they were.
 spec fn Roster.has_stored(
   self,
   before: Roster<G, M>,
   transfers: Map<M, Transfer<G, M>>,
-  lineups: Map<G, Lineup<M>>,
+  updates: Map<G, Update<M>>,
 ) -> Bool {
   (every member: M { @owner(member) == before.owner_after(member, transfers) }) and every key: G {
-    if lineups.get(key) is some(lineup) {
-      @held_by(key) == before.lined_up(key, lineup)
+    if updates.get(key) is some(update) {
+      @held_by(key) == before.lineup_after(key, update)
     } else {
       identical(@groups.entries.get(key), before.groups.entries.get(key))
     }
@@ -159,6 +177,22 @@ proof fn staying_is_counted<G: Key + Copy + Owned, M: Key + Copy + Owned>(
 
   claim every key: G {
     plan.arrivals.has(key) or roster.staying(key, batch) == roster.held_by(key).size
+  }
+}
+
+// Each of a group's arrivals is sent there by one of the batch's transfers.
+proof fn arrivals_are_planned<G: Key + Copy + Owned, M: Key + Copy + Owned>(
+  roster: Roster<G, M>,
+  key: G,
+  batch: [Transfer<G, M>],
+  plan: Plan<G, M>,
+) {
+  require roster.is_plan_for(plan, batch), plan.arrivals.has(key)
+  claim every member in plan.arrivals[key] {
+    plan.transfers.get(member) is some(transfer)
+      and batch.has(transfer)
+      and transfer.member == member
+      and transfer.to == key
   }
 }
 

@@ -244,15 +244,18 @@ proof fn all_are_in_place<G: Key + Copy + Owned, M: Key + Copy + Owned>(
   after: Roster<G, M>,
   batch: [Transfer<G, M>],
   transfers: Map<M, Transfer<G, M>>,
-  lineups: Map<G, Lineup<M>>,
+  updates: Map<G, Update<M>>,
 ) {
-  require is_index_of(transfers, batch), before.are_lineups(lineups, transfers)
-  require every key, lineup in lineups { before.is_in_order(batch, before.lined_up(key, lineup)) }
+  require is_index_of(transfers, batch), before.are_updates(updates, transfers)
+  require every key, update in updates {
+    before.is_in_order(batch, before.lineup_after(key, update))
+  }
+
   require every transfer in batch {
     before.has_spot(transfer.to, transfer.spot, before.staying(transfer.to, batch))
   }
 
-  require after.has_stored(before, transfers, lineups)
+  require after.has_stored(before, transfers, updates)
   claim after.is_ordered_by(batch, before)
 
   prove every a: M {
@@ -264,7 +267,7 @@ proof fn all_are_in_place<G: Key + Copy + Owned, M: Key + Copy + Owned>(
   } by {
     index_agrees(transfers, batch)
     if after.owner(a) is some(group) {
-      if lineups.has(group) {
+      if updates.has(group) {
         if a != b { one_belongs_ahead(before, batch, group, a, b) }
         pair_is_in_place(before, after, batch, group, a, b)
       } else {
