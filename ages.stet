@@ -18,7 +18,6 @@ pub fn Roster.groups(self) -> List<G> {
 
 fn Roster.oldest_first(self, keys: [G]) -> List<G> {
   proved require every key in keys { @groups.entries.has(key) and keys.count_of(key) == 1 }
-  claim every key: G { result.has(key) == keys.has(key) }
   claim every key: G { result.count_of(key) == keys.count_of(key) } by {
     // Sorting only reorders them.
     permutation_count_of(result, keys, key)

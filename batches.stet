@@ -54,7 +54,7 @@ pub fn Roster.transfer(edit self, batch: [Transfer<G, M>]) fails Refusal<G, M> {
 // Moves several members to one spot, as a batch. They keep the order that they had, whatever order
 // they're listed in. The group and the spot have to exist even if there's nobody to move.
 pub fn Roster.move_all(edit self, members: [M], to: G, spot: Spot<M> = :last) fails Refusal<G, M> {
-  spec batch = members.map(member => Transfer { member, to, spot })
+  spec batch = batch_of(members, to, spot)
 
   claim succeeds
     == if members.is_empty() {

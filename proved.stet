@@ -23,6 +23,7 @@ pub proof fn the_lookups_agree_on_which_keys_exist(board: Board, member: Text, g
   claim board.groups().has(group) == (board.members(group) is not none)
 }
 
+// This spells the rule out for itself, so that a slip in `Limits.admits` can't hide here too.
 pub proof fn each_group_is_within_its_limits(board: Board, group: Text) {
   claim if board.members(group) is some(members) {
     board.limits(group) is some(limits)
@@ -212,7 +213,7 @@ pub fn move_goes_last(edit board: Board, member: Text, to: Text) {
 }
 
 pub fn move_all_goes_last(edit board: Board, members: [Text], to: Text) {
-  spec batch = members.map(member => Transfer<Text, Text> { member, to, spot: :last })
+  spec batch = roster.batch_of(members, to, :last)
 
   claim if succeeds { board.is_ordered_by(batch, old board) }
 

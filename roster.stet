@@ -18,7 +18,7 @@ part proofs/drafts, proofs/lineups, proofs/lookups, proofs/parts, proofs/ranks, 
 pub data Limits { min: Size = 0, max: Size? = none }
 
 pub fn Limits.allows(self, size: Int) -> Bool {
-  claim result == (size >= @min and if @max is some(most) { size <= most })
+  claim result == @admits(size)
 
   if @max is some(most) and size > most { return false }
   size >= @min

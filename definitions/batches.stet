@@ -5,16 +5,12 @@ part of roster
 
 // Whether a batch makes sense, and would leave every group within its limits.
 pub spec fn Roster.can_transfer(self, batch: [Transfer<G, M>]) -> Bool {
-  @has_keys_for(batch)
-    and (every transfer in batch {
-      @has_spot(transfer.to, transfer.spot, @staying(transfer.to, batch))
-    })
-    and every key, group in @groups.entries {
-      @allows(key, @size_after(key, batch) - group.members.size)
-    }
+  @can_arrange(batch) and every key, group in @groups.entries {
+    @allows(key, @size_after(key, batch) - group.members.size)
+  }
 }
 
-// This is `can_transfer`, with limits ignored.
+// Whether a batch makes sense, with limits ignored.
 pub spec fn Roster.can_arrange(self, batch: [Transfer<G, M>]) -> Bool {
   @has_keys_for(batch) and every transfer in batch {
     @has_spot(transfer.to, transfer.spot, @staying(transfer.to, batch))
@@ -63,6 +59,7 @@ pub spec fn go_together<G: Key + Owned, M: Key + Owned>(
   }
 }
 
+// The batch that `move_all` stands for.
 pub spec fn batch_of<G: Copy + Owned, M: Copy + Owned>(
   members: [M],
   to: G,

@@ -37,17 +37,15 @@ pub spec fn Roster.are_new(self, members: [M]) -> Bool {
 // A group's members. A group that doesn't exist has none.
 pub spec fn Roster.held_by(self, group: G) -> [M] { @members(group) else [] }
 
-// This is `allows`, which a `proved require` here mustn't call. See AGENTS.md.
+// What it is to be within limits. `Limits.allows` and `check_size` are the code that this judges,
+// so they stay apart from it. A `proved require` has to call this, and not those. See AGENTS.md.
 spec fn Limits.admits(self, size: Int) -> Bool {
   size >= @min and if @max is some(most) { size <= most }
 }
 
 // Whether a group exists, and would be within its limits if it grew by this many members.
 pub spec fn Roster.allows(self, group: G, growth: Int) -> Bool {
-  spec size = @held_by(group).size + growth
-  @limits(group) is some(limits)
-    and size >= limits.min
-    and if limits.max is some(most) { size <= most }
+  @limits(group) is some(limits) and limits.admits(@held_by(group).size + growth)
 }
 
 // Whether a group has this spot, and room for this many more members.

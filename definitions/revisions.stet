@@ -46,9 +46,7 @@ pub spec fn Roster.ends_within_limits(
   start: Roster<G, M>,
 ) -> Bool {
   @members(group) is not some(members)
-    or (start.limits_after(steps, group) is some(limits)
-      and members.size >= limits.min
-      and if limits.max is some(most) { members.size <= most })
+    or (start.limits_after(steps, group) is some(limits) and limits.admits(members.size))
 }
 
 // Whether a refusal is true of a revision and the roster that it starts from.
