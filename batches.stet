@@ -272,7 +272,8 @@ fn Roster.update(
 // Where a member was before the batch: the age of its group, and its position there.
 type Origin<M: Owned> { member: M, serial: Int, position: Int }
 
-fn Roster.origin(self, member: M, positions: Map<M, Int>) -> Origin<M> {
+// Without `inline`, its lookups make a batch about 1% slower.
+inline fn Roster.origin(self, member: M, positions: Map<M, Int>) -> Origin<M> {
   proved require @are_positions(positions), positions.has(member)
 
   serial = @groups.entries[@owners.entries[member]].serial
