@@ -17,13 +17,10 @@
 14. A program that imports the package can be released, with any of its calls and any allowed keys, whether or not it says `must only panic explicitly`. There's one exception. A program that makes or tries a revision with keys of a recursive type need not be releasable if its own claims or guards rest on the package's.
 
 ## Other rules that a user would notice
-- A group is within its limits from the moment it's made, so one with a minimum has to start with members, or be filled by the revision that makes it.
-- A member carries no value. Groups and members are just keys, and callers keep what those stand for.
 - A group's minimum doesn't stop the whole group from being merged or removed.
 - A fallback has to exist even if there's nobody to send to it.
 - A split may leave either half empty, if its limits allow that.
 - Swapping a member with itself, or moving it beside itself, is accepted and changes nothing.
-- If a batch names several spots in the same gap, their members land in this order: `:first` or `:after` the member ahead, then `:at`, then `:before` the member behind or `:last`. A member that leaves still separates the spots on its two sides, and `:at` comes behind those.
 - The size in a batch's refusal is the one that the group would have at the end of the whole batch.
 - A refusal gives a spot in words: `todo has no spot before q`, `after q` or `at index 7`, and `todo has no first spot` or `last spot`. The member prints as it does in the other refusals, with no quotes added.
 - A revision touches the groups that its steps change or send members to, and those of the members that they move, swap or remove. It doesn't touch a group just because a new key is already taken there, or because a spot names one of its members.

@@ -1,16 +1,23 @@
 #!/bin/sh
-# Releases README.md's examples in a project of their own.
+# Follows README.md's commands to run its first example, and then releases both examples. Each has
+# to print the lines that README.md shows.
 set -eu
 . test/support/importer/project.sh
 
-example() {
-  awk -v wanted="$1" '/^```/ { inside = /stet/ && ++seen == wanted; next } inside' README.md
+# Prints one of README.md's blocks, given its language and its number among those.
+block() {
+  awk -v fence="\`\`\`$1" -v wanted="$2" \
+    '/^```/ { inside = $0 == fence && ++seen == wanted; next } inside' "$package/README.md"
 }
 
-expect_releases "The first example" "$(example 1)" 'blue would hold 3, and its maximum is 2
-blue
-dan, ann'
+printed=$(
+  cd "$scratch"
+  eval "$(block sh 1 | sed 's|PATH/TO/ROSTER|"$package"|')" >&2
+  block stet 1 > src/main.stet
+  stet run
+)
+[ -n "$printed" ] && [ "$printed" = "$(block text 1)" ] ||
+  { printf 'The first example printed:\n%s\n' "$printed" >&2; exit 1; }
 
-expect_releases "The second example" "$(example 2)" 'red would hold 4, and its maximum is 3
-bob (red, none)
-zed (none, red)'
+expect_releases "The first example" "$(block stet 1)" "$(block text 1)"
+expect_releases "The second example" "$(block stet 2)" "$(block text 2)"
