@@ -52,6 +52,8 @@ proof fn sorted_origins_are_in_sequence<G: Key + Copy + Owned, M: Key + Copy + O
     // A member that was there twice would be counted twice, in `members` too.
     permutation_count_of(sorted, members, later)
     if sorted[j] == later { count_of_repeated(sorted, j, i) }
+
+    // So these two differ, and the one that sorts first comes first.
     origins_are_ranked(roster, origins[j], origins[i])
   }
 }
